@@ -1,0 +1,51 @@
+// Which layers a picture has, and the order that they're stacked in.
+
+// The cases are in the order that they belong in, from the top of the stack down.
+pub table Role | title: Str   | noun: Str {
+  lines        | "Line art"   | "line art"
+  highlights   | "Highlights" | "highlights"
+  shadows      | "Shadows"    | "shadows"
+  flats        | "Flats"      | "flats"
+  background   | "Background" | "background"
+}
+
+// The layers from the top down, as a layers panel lists them. Other files can't write `roles`, so
+// nothing can leave a stack without its line art, or with a layer in it twice.
+pub type Order { pub readonly roles: List<Role> }
+  claim @roles.has(:lines) and @roles.has(:flats)
+  claim every later in 0..@roles.size {
+    every earlier in 0..later { @roles[earlier] != @roles[later] }
+  }
+
+pub fn Order.of(roles: [Role]) -> Order? {
+  claim if result is some(order) { order.roles == roles }
+
+  if not roles.has(:lines) or not roles.has(:flats) { return none }
+  for later in 0..roles.size {
+    if roles[..later].has(roles[later]) { return none }
+  }
+
+  Order { roles }
+}
+
+pub fn Order.has(self, role: Role) -> Bool { @roles.has(role) }
+
+// The same layers, in the order that they belong in.
+pub fn Order.corrected(self) -> Order {
+  claim is_permutation(result.roles, @roles)
+  claim every i in 1..result.roles.size { Int(result.roles[i - 1]) < Int(result.roles[i]) }
+
+  Order { roles: @roles.sorted_by(role => Int(role)) }
+}
+
+// Drags `role` to just under the layer `under`, or to the very top if that's none.
+pub fn Order.moved(self, role: Role, under: Role?) -> Order {
+  claim is_permutation(result.roles, @roles)
+
+  from = @roles.find(role) else return self
+  var roles = @roles
+  _ = roles.remove(from)
+  to = if under is some(above) { (roles.find(above) else return self) + 1 } else { 0 }
+  roles.insert(to, role)
+  Order { roles }
+}
