@@ -8,3 +8,13 @@ pub fn order_of(roles: [Role]) -> Order { Order.of(roles) else panic("That isn't
 pub fn stack_of(roles: [Role], settings: Settings = Settings {}) -> Stack {
   Stack { order: order_of(roles), settings }
 }
+
+// Makes an order from any list, by dropping repeats and adding the layers that it has to have.
+pub fn order_from(roles: [Role]) -> Order {
+  var kept = List<Role>()
+  for role in roles + [Role.lines, Role.flats] {
+    if not kept.has(role) { kept.push(role) }
+  }
+
+  order_of(kept)
+}

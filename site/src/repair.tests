@@ -1,0 +1,56 @@
+import ./helpers { order_from, stack_of, usual }
+import ./stack { Effect, Settings }
+
+test "a stack with nothing wrong needs no changes" {
+  expect repair(stack_of(usual)).changes() == []
+}
+
+test "fringes and spilled shadows take two changes" {
+  settings = Settings { edge: :short, shadows: Effect { blend: :multiply, is_clipped: false } }
+  expect repair(stack_of(usual, settings: settings)).changes() == [:tuck_fills, :clip(:shadows)]
+}
+
+test "one layer out of place takes one move" {
+  expect repair(stack_of([:shadows, :flats, :background, :lines])).changes()
+    == [:move(:lines, none)]
+  expect repair(stack_of([:background, :lines, :shadows, :flats])).changes()
+    == [:move(:background, :flats)]
+  expect repair(stack_of([:lines, :flats, :shadows, :background])).changes()
+    == [:move(:shadows, :lines)]
+}
+
+test "a white halo is multiplied away, and not erased" {
+  plan = repair(stack_of(usual, settings: Settings { paper: :halo }))
+  expect plan.changes() == [:set_blend(:lines, :multiply)]
+  expect plan.end.settings.paper == :halo
+}
+
+// The longest run of layers, not always neighbors, that are already in the right order.
+fn longest_in_order(roles: [Role]) -> Int {
+  var ending_at = List<Int>()
+  for i, role in roles {
+    var best = 1
+    for j in 0..i {
+      if Int(roles[j]) < Int(role) { best = max(best, ending_at[j] + 1) }
+    }
+
+    ending_at.push(best)
+  }
+
+  ending_at.max() else 0
+}
+
+test "the changes lead to the corrected stack, in the fewest moves" (
+  roles: List<Role>,
+  settings: Settings,
+) {
+  start = Stack { order: order_from(roles), settings }
+  changes = repair(start).changes()
+  var stack = start
+  for change in changes { stack = changed(stack, change) }
+  expect stack == start.corrected()
+  expect repair(stack).changes() == []
+
+  moves = changes.count(change => change is :move(_, _))
+  expect moves == start.order.roles.size - longest_in_order(start.order.roles)
+}
