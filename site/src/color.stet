@@ -1,0 +1,48 @@
+// Colors, and how a blend mode lays one over another. These are the formulas that painting
+// programs use.
+import ./stack { Blend }
+
+pub data Color { red: u8, green: u8, blue: u8 }
+
+pub const white = rgb(0xffffff)
+
+// A color with its opacity, from 0 for none to 255 for solid.
+pub data Paint { color: Color, alpha: u8 = 255 }
+
+pub const no_paint = Paint { color: white, alpha: 0 }
+
+pub fn rgb(hex: u32) -> Color {
+  Color { red: u8.wrap(hex >> 16), green: u8.wrap(hex >> 8), blue: u8.wrap(hex) }
+}
+
+pub fn Color.brightness(self) -> Int { Int(@red) + Int(@green) + Int(@blue) }
+
+// The color that results from laying `paint` on this one.
+pub fn Color.under(self, paint: Paint, blend: Blend) -> Color {
+  if paint.alpha == 0 { return self }
+  Color {
+    red: blend_channel(@red, paint.color.red, paint.alpha, blend),
+    green: blend_channel(@green, paint.color.green, paint.alpha, blend),
+    blue: blend_channel(@blue, paint.color.blue, paint.alpha, blend),
+  }
+}
+
+fn blend_channel(below: u8, above: u8, alpha: u8, blend: Blend) -> u8 {
+  claim if blend == :multiply { result <= below }
+  claim if blend == :screen { result >= below }
+
+  blended = match blend {
+    :normal => above
+    :multiply => product(below, above)
+    :screen => 255 - product(255 - below, 255 - above)
+  }
+
+  u8((Int(below) * (255 - alpha) + Int(blended) * alpha + 127) / 255)
+}
+
+// Multiplies two channels, as fractions of 255.
+fn product(a: u8, b: u8) -> u8 {
+  claim result <= a
+
+  u8((Int(a) * b + 127) / 255)
+}

@@ -1,0 +1,15 @@
+test "each blend mode gives the color worked out by hand" {
+  below = rgb(0xff8000)
+  above = Paint { color: rgb(0x408040) }
+  expect below.under(above, :normal) == rgb(0x408040)
+  expect below.under(above, :multiply) == rgb(0x404000)
+  expect below.under(above, :screen) == rgb(0xffc040)
+}
+
+test "paint that's a fifth opaque goes a fifth of the way" {
+  expect white.under(Paint { color: rgb(0x000000), alpha: 51 }, :normal) == rgb(0xcccccc)
+}
+
+test "white on Multiply changes nothing" (below: Color, alpha: u8) {
+  expect below.under(Paint { color: white, alpha }, :multiply) == below
+}
