@@ -1,0 +1,51 @@
+// The sample panel as pixels, and the bytes that show it under a given stack.
+import ./color { Paint }
+import ./spot { Picture, Spot }
+
+// Many pixels are alike on every layer, so each kind of spot is kept once, and `pixels` has its
+// index, row by row. Painting a stack then takes a few hundred blends, whatever the panel's size.
+pub type Panel {
+  pub readonly width: Size,
+  pub readonly spots: List<Spot> = [],
+  pub readonly pixels: List<u16> = [],
+}
+  claim every index in @pixels { index < @spots.size }
+  claim every index in 0..@spots.size {
+    any pixel in @pixels { pixel == index }
+  }
+
+pub fn Panel.new(width: Size) -> Panel { Panel { width } }
+
+pub fn Panel.height(self) -> Size { @pixels.size / @width }
+
+pub fn Panel.add_pixel(edit self, spot: Spot) {
+  if @pixels.last() is some(index) and @spots[index] == spot {
+    @pixels.push(index)
+  } else if @spots.find(spot) is some(index) {
+    @pixels.push(u16(index))
+  } else {
+    @pixels.push(u16(@spots.size))
+    @spots.push(spot)
+  }
+}
+
+// The red, green, blue and opacity of each pixel, as a canvas takes them.
+pub fn Panel.render(self, picture: Picture) -> List<u8> {
+  @bytes(@spots.map(spot => Paint { color: picture.color_of(spot) }))
+}
+
+// `paints` has the paint for each of `spots`.
+pub fn Panel.bytes(self, paints: [Paint]) -> List<u8> {
+  require paints.size == @spots.size
+
+  var bytes = List.filled(4 * @pixels.size, u8(0))
+  for i, index in @pixels {
+    paint = paints[index]
+    bytes[4 * i] = paint.color.red
+    bytes[4 * i + 1] = paint.color.green
+    bytes[4 * i + 2] = paint.color.blue
+    bytes[4 * i + 3] = paint.alpha
+  }
+
+  bytes
+}
