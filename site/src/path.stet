@@ -1,7 +1,7 @@
 // Outlines, written as in SVG and flattened into short straight pieces.
 import math { tau }
 
-const pieces_in_curve = 12
+const pieces_in_curve = 20
 const pieces_in_oval = 40
 
 pub data Point { x: F64, y: F64 }

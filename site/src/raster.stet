@@ -6,7 +6,7 @@ import ./spot { Hue, Scenery, Spot }
 // These lengths are in the drawing's own units.
 const outline_radius = 1.6
 const halo_width = 1.7
-const widest_spill = 7.0
+const widest_spill = 8.5
 const far = 99.0
 
 // A line's soft edge has this many steps, which keeps the kinds of spot few.
@@ -99,7 +99,7 @@ fn Raster.draw_shape(edit self, hue: Hue, outline: [Point]) {
 
   // A sloppy fill wanders in and out as it follows the outline.
   for i in 1..outline.size {
-    reach = widest_spill * (0.7 + 0.3 * (outline[i].x * 0.13 + outline[i].y * 0.17).sin())
+    reach = widest_spill * (0.78 + 0.22 * (outline[i].x * 0.13 + outline[i].y * 0.17).sin())
     frame.each_near(outline[i - 1], outline[i], reach, (at, _) => {
       if @shapes[at] == 0 { @hues[at] = hue }
     })
