@@ -9,7 +9,7 @@ var close_up = draw_panel(:close_up)
 pub view PictureCanvas(picture: Picture, label: Str, shot: Shot = :wide) {
   <canvas
     class="picture"
-    key={(picture, shot)}
+    key={(copy picture, shot)}
     width={shot.frame.width}
     height={shot.frame.height}
     role="img"

@@ -35,7 +35,7 @@ pub fn Order.corrected(self) -> Order {
   claim is_permutation(result.roles, @roles)
   claim every i in 1..result.roles.size { Int(result.roles[i - 1]) < Int(result.roles[i]) }
 
-  Order { roles: @roles.sorted_by(role => Int(role)) }
+  Order { roles: (copy @roles).sorted_by(role => Int(role)) }
 }
 
 // Drags `role` to just under the layer `under`, or to the very top if that's none.
