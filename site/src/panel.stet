@@ -1,5 +1,5 @@
 // The sample panel as pixels, and the bytes that show it under a given stack.
-import ./color { Paint }
+import ./color { Color, Paint }
 import ./spot { Picture, Spot }
 
 // Many pixels are alike on every layer, so each kind of spot is kept once, and `pixels` has its
@@ -31,15 +31,25 @@ pub fn Panel.add_pixel(edit self, spot: Spot) {
 
 // The red, green, blue and opacity of each pixel, as a canvas takes them.
 pub fn Panel.render(self, picture: Picture) -> List<u8> {
+  claim result.size == 4 * @pixels.size
+  claim every i, index in @pixels {
+    paint_at(result, i) == Paint { color: picture.color_of(@spots[index]) }
+  }
+
   @bytes(@spots.map(spot => Paint { color: picture.color_of(spot) }))
 }
 
 // `paints` has the paint for each of `spots`.
 pub fn Panel.bytes(self, paints: [Paint]) -> List<u8> {
   require paints.size == @spots.size
+  claim result.size == 4 * @pixels.size
+  claim every i, index in @pixels { paint_at(result, i) == paints[index] }
 
   var bytes = List.filled(4 * @pixels.size, u8(0))
   for i, index in @pixels {
+    invariant bytes.size == 4 * @pixels.size
+    invariant every done in 0..i { paint_at(bytes, done) == paints[@pixels[done]] }
+
     paint = paints[index]
     bytes[4 * i] = paint.color.red
     bytes[4 * i + 1] = paint.color.green
@@ -48,4 +58,9 @@ pub fn Panel.bytes(self, paints: [Paint]) -> List<u8> {
   }
 
   bytes
+}
+
+pub spec fn paint_at(bytes: [u8], pixel: Int) -> Paint {
+  color = Color { red: bytes[4 * pixel], green: bytes[4 * pixel + 1], blue: bytes[4 * pixel + 2] }
+  Paint { color, alpha: bytes[4 * pixel + 3] }
 }
