@@ -1,0 +1,119 @@
+// Narrows the stacks that could be someone's, one answer at a time.
+import ./description { Description, fits }
+import ./question { Check, Question, checks_for }
+import ./repair { repair }
+import ./sign { Sign }
+import ./stack { Stack }
+
+// A thin fringe is easy to miss or to imagine, but gaps are plain once the lines are hidden. So
+// that check is always made, and it wins if the two disagree.
+const look_at_edges = Check { topic: :edges }
+const hide_the_lines = Check { topic: :seams, hidden: :lines }
+
+// `sign` is none if they couldn't tell.
+pub data Answer { question: Question, sign: Sign? }
+
+pub fn Answer.agrees_with(self, stack: Stack) -> Bool {
+  @sign is none or @sign == @question.check.sign_of(stack)
+}
+
+pub type Inquiry {
+  pub readonly description: Description,
+  pub readonly answers: List<Answer> = [],
+  // The stacks that are still possible, with the likeliest first.
+  pub readonly suspects: List<Stack>,
+  // The suspects, and the stacks that only the look at the edges has ruled out.
+  pub readonly pool: List<Stack>,
+  pub readonly was_look_overruled: Bool = false,
+}
+  claim not @suspects.is_empty()
+  claim every stack in @suspects { @pool.has(stack) }
+  claim every stack in @pool { fits(stack, @description) }
+  claim every answer in @answers {
+    every stack in @pool {
+      answer.question.check == look_at_edges or answer.agrees_with(stack)
+    }
+  }
+  claim @was_look_overruled or every answer in @answers {
+    every stack in @suspects { answer.agrees_with(stack) }
+  }
+
+pub fn Inquiry.new(take description: Description) -> Inquiry {
+  claim result.description == description and result.suspects == description.candidates()
+
+  candidates = description.candidates()
+  if candidates.is_empty() { panic("Some stack fits every description.") }
+  Inquiry { description, suspects: candidates, pool: candidates }
+}
+
+// The likeliest stack, which is the one that gets repaired.
+pub fn Inquiry.diagnosis(self) -> Stack {
+  claim fits(result, @description)
+  claim @was_look_overruled or every answer in @answers { answer.agrees_with(result) }
+
+  @suspects[0]
+}
+
+// It's none when there's nothing left that's worth asking.
+pub fn Inquiry.next_question(self) -> Question? {
+  claim if result is some(question) {
+    every choice in question.choices {
+      @pool.has(choice.stack) and fits(choice.stack, @description)
+    }
+  }
+
+  for check in @checks_left() {
+    question = @question_about(check) else continue
+    if check.hidden is none or check == hide_the_lines or decides_a_fix(question) {
+      return question
+    }
+  }
+
+  none
+}
+
+fn Inquiry.question_about(self, check: Check) -> Question? {
+  if check == hide_the_lines { return Question.about(check, @suspects + @pool) }
+  Question.about(check, @suspects)
+}
+
+// Someone who couldn't tell about a topic isn't asked about it again.
+fn Inquiry.checks_left(self) -> List<Check> {
+  checks = checks_for(@description.order)
+  latest = checks.find_last_where(check => @answers.any(answer => answer.question.check == check))
+  start = latest.map(at => at + 1) else 0
+  checks[start..].filter(check => {
+    not @answers.any(answer => answer.sign is none and answer.question.check.topic == check.topic)
+  })
+}
+
+// Hiding a layer is a trip to another program, so it has to make a difference to the advice.
+fn decides_a_fix(question: Question) -> Bool {
+  advice = question.choices.map(choice => repair(choice.stack).changes())
+  advice.any(changes => changes != advice[0])
+}
+
+// Returns false, and changes nothing, if no stack that's left shows that sign.
+pub fn Inquiry.record(edit self, take answer: Answer) -> Bool {
+  claim @description == old @description
+  claim if result { @answers == old @answers + [answer] } else { identical(self, old self) }
+
+  // A true answer is always taken, and never rules out the stack that they really have.
+  claim every stack in old @suspects {
+    if answer.agrees_with(stack) { result and @suspects.has(stack) }
+  }
+
+  suspects = @suspects.filter(stack => answer.agrees_with(stack))
+  is_firm = answer.question.check != look_at_edges
+  pool = if is_firm { @pool.filter(stack => answer.agrees_with(stack)) } else { @pool }
+  if suspects.is_empty() {
+    if answer.question.check != hide_the_lines or pool.is_empty() { return false }
+    (@suspects, @was_look_overruled) = (pool, true)
+  } else {
+    @suspects = suspects
+  }
+
+  @pool = pool
+  @answers.push(answer)
+  true
+}

@@ -1,0 +1,112 @@
+import ./dial { Setting }
+import ./helpers { order_from, order_of, stack_of, usual }
+import ./order { Role }
+import ./stack { Effect, Settings }
+
+fn after(signs: [Sign?], description: Description = Description.usual()) -> Inquiry {
+  var inquiry = Inquiry(description)
+  for sign in signs {
+    question = inquiry.next_question() else panic("There are more answers than questions.")
+    if not inquiry.record(Answer { question, sign }) { panic("That answer wasn't taken.") }
+  }
+
+  inquiry
+}
+
+fn offered(inquiry: Inquiry) -> List<Sign> {
+  question = inquiry.next_question() else return []
+  question.choices.map(choice => choice.sign)
+}
+
+const spilled = Effect { blend: :multiply, is_clipped: false }
+
+test "fringes and spilled shadows, with gaps under the lines, are short fills and no clipping" {
+  inquiry = after([:complete, :fringe, :spilling, :darker, :gaps, :spilling])
+  expect inquiry.next_question() is none
+  expect inquiry.diagnosis()
+    == stack_of(usual, settings: Settings { edge: :short, shadows: spilled })
+}
+
+test "the same looks, with no gaps under the lines, are a halo on the line art" {
+  inquiry = after([:complete, :fringe, :spilling, :darker, :fills_meet])
+  expect inquiry.diagnosis()
+    == stack_of(usual, settings: Settings { paper: :halo, shadows: spilled })
+}
+
+test "the first question shows each way that one layer can cover another" {
+  expect offered(after([])) == [
+    :complete, :on_white, :lines_buried, :see_through, :lines_on_white, :lines_on_scenery,
+    :scenery_only,
+  ]
+}
+
+test "nothing is asked about what's already known" {
+  description = Description {
+    order: order_of(usual),
+    is_order_known: true,
+    told: [:lines_clear, :flats_normal, :shadows_multiply, :shadows_clipped],
+  }
+
+  expect offered(after([], description: description)) == [:clean, :fringe, :bleed]
+  expect offered(after([:fringe], description: description)) == [:fills_meet, :gaps]
+  expect offered(after([:fringe, :gaps], description: description)) == []
+}
+
+test "gaps under the lines overrule edges that looked clean" {
+  inquiry = after([:complete, :clean, :contained, :darker, :gaps])
+  expect inquiry.was_look_overruled
+  expect inquiry.diagnosis() == stack_of(usual, settings: Settings { edge: :short })
+}
+
+test "hiding a background that covers everything lets the questions go on" {
+  question = after([:scenery_only]).next_question() else panic("It gave up.")
+  expect question.check == Check { topic: :whole, hidden: :background }
+}
+
+test "an answer that no stack shows is refused" {
+  var inquiry = after([])
+  question = inquiry.next_question() else panic("There's a first question.")
+  expect not inquiry.record(Answer { question, sign: :gaps })
+  expect inquiry.answers.is_empty() and inquiry.suspects.size == 2160
+}
+
+test "someone who can't tell is asked about each topic just once" {
+  inquiry = after([none, none, none, none, none])
+  expect inquiry.next_question() is none
+  expect inquiry.suspects.size == 2160
+}
+
+test "true answers keep the real stack among the suspects" (
+  roles: List<Role>,
+  told: List<Setting>,
+  is_order_known: Bool,
+  pick: u16,
+) {
+  set_time_limit(120s)
+  var inquiry = Inquiry(Description { order: order_from(roles), is_order_known, told })
+  real = copy inquiry.suspects[Int(pick) * 7919 % inquiry.suspects.size]
+  while inquiry.next_question() is some(question) {
+    sign = question.check.sign_of(real)
+    expect question.offers(sign)
+    expect inquiry.record(Answer { question, sign })
+  }
+
+  expect inquiry.suspects.has(real) and not inquiry.was_look_overruled
+}
+
+// Follows every choice, and returns how many ways there are to reach the end.
+fn count_endings(inquiry: Inquiry) -> Int {
+  question = inquiry.next_question() else return 1
+  question.choices.sum(choice => {
+    var next = inquiry
+    if not next.record(Answer { question, sign: choice.sign }) {
+      panic("An offered choice was refused.")
+    }
+
+    count_endings(next)
+  })
+}
+
+test "every choice that's offered is taken, and leads to an end" {
+  expect count_endings(after([])) > 100
+}
