@@ -1,0 +1,56 @@
+import ./helpers { order_from, order_of }
+
+test "a visit is written in words" {
+  description = Description {
+    order: order_of([:flats, :lines]),
+    is_order_known: true,
+    told: [:lines_clear, :flats_normal],
+  }
+
+  expect Visit { description, picks: [some(:lines_buried), none] }.query() == Query {
+    layers: "flats.lines",
+    order: "known",
+    told: "lines_clear.flats_normal",
+    picks: "start.lines_buried.unsure",
+  }
+}
+
+test "a visit reads back the same" (
+  roles: List<Role>,
+  is_order_known: Bool,
+  told: List<Setting>,
+  picks: List<Sign?>?,
+) {
+  var description = Description { order: order_from(roles), is_order_known }
+  if not is_order_known { description.forget_order() }
+  for setting in told {
+    if description.order.has(setting.dial.role) { description.tell(setting.dial, setting) }
+  }
+
+  visit = Visit { description, picks }
+  expect visit.query().visit() == visit
+}
+
+test "an address with no usable layers starts afresh" {
+  for layers in ["", "flats", "lines.flats.lines", "nonsense"] {
+    expect Query { layers, picks: "start.complete" }.visit()
+      == Visit { description: Description.usual() }
+  }
+}
+
+test "settings of missing layers, and words that mean nothing, are dropped" {
+  visit = Query {
+    layers: "lines.flats",
+    told: "shadows_normal.what.lines_clear",
+    picks: "start.on_white.frin.gaps",
+  }.visit()
+
+  expect visit.description.told == [:lines_clear]
+  expect visit.picks == some([some(:on_white)])
+}
+
+test "a replay stops at a pick that wasn't on offer, or when the questions run out" {
+  fresh = Inquiry(Description.usual())
+  expect replay(fresh, [:complete, :gaps, :contained]).answers.size == 1
+  expect replay(fresh, List<Sign?>.filled(9, none)).answers.size == 5
+}
