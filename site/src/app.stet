@@ -1,29 +1,13 @@
-import ./canvas { PictureCanvas }
-import ./order { Order, Role }
-import ./spot { Picture }
-import ./stack { Effect, Settings, Stack }
+// A troubleshooter for comic coloring. README.md says how the files fit together.
+import site
+import ./cover { Cover }
+import ./describing { Describing }
+
+const config = site.Config { base: "./" }
 
 view Page() {
-  order = Order.of(Role.all) else return
-  spilled = Settings {
-    edge: :short,
-    shadows: Effect { blend: :multiply, is_clipped: false },
-    highlights: Effect { blend: :screen, is_clipped: false },
-  }
-
   <main>
-    <h1>"Why the Color Looks Wrong"</h1>
-    <PictureCanvas picture={Picture { stack: Stack { order } }} label="Correct"/>
-    <PictureCanvas picture={Picture { stack: Stack { order, settings: spilled } }} label="Wrong"/>
-    <PictureCanvas
-      picture={Picture { stack: Stack { order, settings: spilled } }}
-      label="Close"
-      shot={:close_up}
-    />
-    <PictureCanvas
-      picture={Picture { stack: Stack { order, settings: Settings { edge: :over, paper: :halo } } }}
-      label="Close 2"
-      shot={:close_up}
-    />
+    <Cover/>
+    <Describing/>
   </main>
 }

@@ -1,27 +1,55 @@
 // Shows the sample panel on a canvas.
 import browser
+import ./order { Role }
 import ./sample { Shot, draw_panel }
 import ./spot { Picture }
+import ./stack { Settings }
 
-var wide = draw_panel(:wide)
-var close_up = draw_panel(:close_up)
+live wide = draw_panel(:wide)
+live close_up = draw_panel(:close_up)
+live small = draw_panel(:small)
 
-pub view PictureCanvas(picture: Picture, label: Str, shot: Shot = :wide) {
+// `width` is in the canvas's own pixels, and should be about twice the width that it's shown at.
+pub view PictureCanvas(picture: Picture, label: Str, shot: Shot = :wide, width: Int = 640) {
   <canvas
     class="picture"
     key={(copy picture, shot)}
-    width={shot.frame.width}
-    height={shot.frame.height}
+    width={width}
+    height={width * 3 / 4}
     role="img"
     aria-label={label}
-    on.mount={show(
-      element,
-      if shot == :wide { @wide.render(picture) } else { @close_up.render(picture) },
-    )}
+    on.mount={show(element, render(picture, shot), shot)}
   ></canvas>
 }
 
-fn show(canvas: HTMLCanvasElement, bytes: [u8]) {
+// One layer by itself, which is see-through wherever it has no paint.
+pub view LayerCanvas(role: Role, settings: Settings, width: Int = 144) {
+  <canvas
+    class="layer"
+    key={(role, settings)}
+    width={width}
+    height={width * 3 / 4}
+    aria-hidden="true"
+    on.mount={show(element, @small.render_layer(role, settings), :small)}
+  ></canvas>
+}
+
+fn render(picture: Picture, shot: Shot) -> List<u8> {
+  match shot {
+    :wide => @wide.render(picture)
+    :close_up => @close_up.render(picture)
+    :small => @small.render(picture)
+  }
+}
+
+// The bytes go by way of a second canvas, since shrinking them by CSS alone breaks up thin lines.
+fn show(canvas: HTMLCanvasElement, bytes: [u8], shot: Shot) {
+  (width, height) = (Int(shot.frame.width), Int(shot.frame.height))
+  full_size = OffscreenCanvas(width, height)
+  source = full_size.get_context("2d") else return
+  source.put_image_data(ImageData(bytes, width, height), 0, 0)
+
   pen = canvas.get_context("2d") else return
-  pen.put_image_data(ImageData(bytes, canvas.width, canvas.height), 0, 0)
+  pen.image_smoothing_quality = :high
+  pen.draw_image(full_size, 0, 0, canvas.width, canvas.height)
 }

@@ -42,6 +42,16 @@ pub fn Description.forget_order(edit self) {
   (@order, @is_order_known) = (@order.corrected(), false)
 }
 
+// The stack that they'd have if everything that they aren't sure of were right.
+pub fn Description.assumed(self) -> Stack {
+  var settings = Settings {}
+  for dial in Dial.all {
+    if @setting(dial) is some(setting) { settings = setting.applied_to(settings) }
+  }
+
+  Stack { order: @order, settings }
+}
+
 // Whether the stack agrees with everything that was said.
 pub spec fn fits(stack: Stack, description: Description) -> Bool {
   is_permutation(stack.order.roles, description.order.roles)

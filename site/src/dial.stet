@@ -18,7 +18,7 @@ pub table Dial | role: Role  | title: Str {
 pub table Setting   | dial: Dial    | title: Str              | rarity: Int {
   lines_clear       | :paper        | "Transparent"           | 0
   lines_on_white    | :paper        | "White paper"           | 2
-  lines_cut_out     | :paper        | "White wanded out"      | 2
+  lines_cut_out     | :paper        | "White, erased"         | 2
   lines_normal      | :line_blend   | "Normal"                | 0
   lines_multiply    | :line_blend   | "Multiply"              | 1
   light_screen      | :light_blend  | "Screen"                | 0

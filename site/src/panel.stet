@@ -1,6 +1,8 @@
 // The sample panel as pixels, and the bytes that show it under a given stack.
 import ./color { Color, Paint }
+import ./order { Role }
 import ./spot { Picture, Spot }
+import ./stack { Settings }
 
 // Many pixels are alike on every layer, so each kind of spot is kept once, and `pixels` has its
 // index, row by row. Painting a stack then takes a few hundred blends, whatever the panel's size.
@@ -39,8 +41,12 @@ pub fn Panel.render(self, picture: Picture) -> List<u8> {
   @bytes(@spots.map(spot => Paint { color: picture.color_of(spot) }))
 }
 
+pub fn Panel.render_layer(self, role: Role, settings: Settings) -> List<u8> {
+  @bytes(@spots.map(spot => spot.paint(role, settings)))
+}
+
 // `paints` has the paint for each of `spots`.
-pub fn Panel.bytes(self, paints: [Paint]) -> List<u8> {
+fn Panel.bytes(self, paints: [Paint]) -> List<u8> {
   require paints.size == @spots.size
   claim result.size == 4 * @pixels.size
   claim every i, index in @pixels { paint_at(result, i) == paints[index] }

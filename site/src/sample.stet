@@ -1,4 +1,4 @@
-// The two framings of the fox that the page shows.
+// The framings of the fox that the page shows.
 import ./fox
 import ./panel { Panel }
 import ./raster { Frame, rasterize }
@@ -8,6 +8,7 @@ import ./spot { Picture }
 pub table Shot | frame: Frame {
   wide         | Frame { scale: 2.0, width: 960, height: 720 }
   close_up     | Frame { left: 100.0, top: 126.0, scale: 5.0, width: 600, height: 450 }
+  small        | Frame { scale: 1.0, width: 480, height: 360 }
 }
 
 // Whether every spot that the topic's signs are read from is somewhere in the panel.

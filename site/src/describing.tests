@@ -1,0 +1,41 @@
+import test_tabs { css, open_tab }
+
+with test_tabs
+
+fn rows(tab: test_tabs.BrowserTab) -> List<Text> { tab.texts(css(".layer-name b")) }
+
+fn preview_sky(tab: test_tabs.BrowserTab) -> (Int, Int, Int) {
+  color = tab.color_at(css(".preview canvas.picture"), 8.0, 8.0)
+  (color.r, color.g, color.b)
+}
+
+test "layers are added and taken out, and the preview follows" {
+  tab = open_tab("/")
+  expect rows(tab) == ["Line art", "Shadows", "Flats", "Background"]
+  expect preview_sky(tab) == (0xbf, 0xe4, 0xf2)
+  tab.click(css("label", text: "Highlights"))
+  tab.click(css("label", text: "Background"))
+  expect rows(tab) == ["Line art", "Highlights", "Shadows", "Flats"]
+  expect preview_sky(tab) == (255, 255, 255)
+}
+
+test "a setting shows in the preview, lasts through a reload and can be taken back" {
+  tab = open_tab("/")
+  tab.type("Line art: Between the lines", "White paper")
+  tab.reload()
+  expect tab.value("Line art: Between the lines") == "lines_on_white"
+  expect preview_sky(tab) == (255, 255, 255)
+  tab.type("Line art: Between the lines", "Not sure")
+  expect preview_sky(tab) == (0xbf, 0xe4, 0xf2)
+}
+
+test "moving a layer says that the order is known, and unticking that puts it back" {
+  tab = open_tab("/")
+  expect not tab.is_checked("My layers are in this order")
+  tab.focus("Move Line art")
+  for key in ["space", "down", "down", "space"] { tab.press(key) }
+  expect rows(tab) == ["Shadows", "Flats", "Line art", "Background"]
+  expect tab.is_checked("My layers are in this order")
+  tab.click("My layers are in this order")
+  expect rows(tab) == ["Line art", "Shadows", "Flats", "Background"]
+}
