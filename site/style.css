@@ -19,6 +19,7 @@
 }
 
 body {
+  min-height: 100dvh;
   background: radial-gradient(var(--rule) 0.8px, transparent 1.2px) 0 0 / 14px 14px, var(--paper);
   color: var(--ink);
 }
@@ -51,6 +52,9 @@ figure { margin: 0; }
   letter-spacing: 0.03em;
   text-transform: uppercase;
 }
+
+.inked { border: 2px solid var(--outline); background: var(--sheet); font-weight: 700; }
+.inked:hover { background: var(--yellow); color: var(--on-yellow); }
 
 canvas { display: block; width: 100%; height: auto; }
 figure > canvas.picture { border: 2.5px solid var(--outline); }

@@ -41,6 +41,18 @@ h2 + p { margin-top: -0.6rem; }
 
 .order-note { display: grid; gap: 0.15rem; }
 
+/* The way on stays in sight, however long the form is. */
+.start {
+  position: sticky;
+  bottom: 0.9rem;
+  justify-self: end;
+  height: auto;
+  padding: 0.7rem 1.2rem;
+  border: 2.5px solid var(--outline);
+  box-shadow: 3px 3px 0 var(--outline);
+  font: 800 1.05rem var(--font-heading);
+}
+
 details { font-size: 0.9rem; }
 dl { display: grid; grid-template-columns: minmax(0, 9rem) minmax(0, 1fr); gap: 0.4rem 1rem; margin-top: 0.5rem; }
 dt { font-weight: 700; }

@@ -1,4 +1,5 @@
 // The first screen, which asks about someone's layers.
+import icons { Icon }
 import extra/sortable { Sortable }
 import ./canvas { LayerCanvas, PictureCanvas }
 import ./dial { Dial, Setting, dials_of }
@@ -24,6 +25,9 @@ pub view Describing() {
       <LayerChoices/>
       <LayerList/>
       <Glossary/>
+      <button class="primary start" on.click={session.start()}>
+        "Show me the pictures"<Icon name={icons.arrow_right}/>
+      </button>
     </section>
     <Preview/>
   </div>

@@ -2,8 +2,10 @@
 import router
 import ./description { Description }
 import ./dial { Dial, Setting }
+import ./inquiry { Inquiry }
 import ./order { Order, Role }
-import ./visit { Query, Visit }
+import ./sign { Sign }
+import ./visit { Query, Visit, replay }
 
 live visit = Query {
   layers: router.query("layers") else "",
@@ -13,6 +15,16 @@ live visit = Query {
 }.visit()
 
 pub live description = @visit.description
+pub live has_started = @visit.picks is not none
+
+// This is apart from `inquiry` so that the candidates are only worked out once.
+live opening = Inquiry(@description)
+pub live candidate_count = @opening.suspects.size
+pub live inquiry = replay(@opening, @visit.picks else [])
+pub live question = @inquiry.next_question()
+
+// These are the picks that were taken, which may be fewer than an edited address has.
+live picks = @inquiry.answers.map(answer => answer.sign)
 
 fn address_of(visit: Visit) -> Href {
   query = visit.query()
@@ -33,3 +45,20 @@ pub fn tell(dial: Dial, setting: Setting?) { describe(it => it.tell(dial, settin
 pub fn set_order(order: Order) { describe(it => it.set_order(order)) }
 
 pub fn forget_order() { describe(it => it.forget_order()) }
+
+pub fn start() { go_to([]) }
+
+pub fn edit_layers() { router.push(address_of(Visit { description: @description })) }
+
+pub fn pick(sign: Sign?) { go_to(@picks + [sign]) }
+
+// Goes back to the question at this position, and forgets the answers from there on.
+pub fn reopen(position: Size) { go_to(@picks[..position]) }
+
+pub fn go_back() {
+  if @picks.is_empty() { edit_layers() } else { reopen(@picks.size - 1) }
+}
+
+fn go_to(take signs: List<Sign?>) {
+  router.push(address_of(Visit { description: @description, picks: signs }))
+}

@@ -1,0 +1,51 @@
+// The screen for one question.
+import icons { Icon }
+import ./canvas { PictureCanvas }
+import ./order { Role }
+import ./question { Question }
+import ./session
+import ./wording { caption, hint, prompt }
+
+pub view Asking(question: Question) {
+  <section class="asking">
+    if question.check.hidden is some(role) { <HideFirst role={role}/> }
+    <hgroup>
+      <h1 tabindex="-1" autofocus>{prompt(question.check.topic)}</h1>
+      <p>{hint(question.check.topic)}</p>
+    </hgroup>
+    <ul class="choices" data-count={question.choices.size}>
+      for choice in question.choices {
+        words = caption(question.check, choice)
+        <li>
+          <button class="plain choice" aria-label={words} on.click={session.pick(choice.sign)}>
+            <PictureCanvas
+              picture={question.check.picture(choice.stack)}
+              shot={question.check.topic.shot}
+              label={words}
+            />
+            <span>{words}</span>
+          </button>
+        </li>
+      }
+    </ul>
+    <footer>
+      <button class="inked" on.click={session.go_back()}>
+        <Icon name={icons.arrow_left}/>"Back"
+      </button>
+      <button class="inked" on.click={session.pick(none)}>"I can’t tell"</button>
+      <small>
+        "If none is close, a setting that you gave us may be off. Try changing it to “Not sure”."
+      </small>
+    </footer>
+  </section>
+}
+
+view HideFirst(role: Role) {
+  <div class="hide-first">
+    <div class="eye" aria-hidden="true"><Icon name={icons.eye_off}/>{role.title}</div>
+    <p>
+      <b>"In your own file, hide just the {role.noun}."</b>
+      " Click the eye or the tick beside that layer, and turn it back on when you’ve answered."
+    </p>
+  </div>
+}

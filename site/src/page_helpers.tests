@@ -1,0 +1,34 @@
+import test_tabs { BrowserTab, css, open_tab }
+
+// The spec's colorist, who has pale fringes and shadows that spill.
+pub const her_picks: List<Text> = [
+  "Lines, colors and background all show",
+  "A pale fringe runs along the line",
+  "They spill past the character",
+  "They darken it, and it shows through",
+  "There are gaps between the colors",
+  "They spill past the character",
+]
+
+pub fn after_picking(picks: [Text]) -> BrowserTab {
+  tab = open_tab("/")
+  tab.click("Show me the pictures")
+  for pick in picks { tab.click(css("button[aria-label='{pick}']")) }
+  tab
+}
+
+pub fn heading(tab: BrowserTab) -> Text { tab.texts(css("h1")).join("") }
+
+// The color of a canvas at a place that's given in fractions of its width and height.
+pub fn color_in(tab: BrowserTab, selector: Str, place: (F64, F64)) -> (Int, Int, Int) {
+  box = tab.bounding_box(css(selector))
+  color = tab.color_at(css(selector), place.0 * box.width, place.1 * box.height)
+  (color.r, color.g, color.b)
+}
+
+// Places in the wide shot, and their colors as worked out by hand.
+pub const beside_ear = (0.648, 0.2)
+pub const shaded_tail = (0.72, 0.886)
+pub const sky = (0xbf, 0xe4, 0xf2)
+pub const shaded_sky = (0x86, 0x8c, 0xd0)
+pub const shaded_fur = (0xa7, 0x47, 0x29)

@@ -1,0 +1,51 @@
+// The answers so far, each of which leads back to its question.
+import icons
+import ./canvas { PictureCanvas }
+import ./inquiry { Answer }
+import ./question { Choice }
+import ./session
+import ./wording { caption, title_of }
+
+pub view Trail() {
+  <aside class="trail" aria-label="Your answers">
+    <p class="tally" role="status">
+      <b>{session.inquiry.suspects.size.with_commas()}</b>
+      " of {session.candidate_count.with_commas()} possible stacks still "
+      if session.inquiry.suspects.size == 1 { "fits" } else { "fit" }
+    </p>
+    <ol>
+      <li>
+        <button class="plain" aria-label="Change your layers" on.click={session.edit_layers()}>
+          <span class="blank" aria-hidden="true"><icons.Icon name={icons.layers}/></span>
+          <span>
+            <small>"Your layers"</small>
+            {session.description.order.roles.map(role => role.title).join(", ")}
+          </span>
+        </button>
+      </li>
+      for i, answer in session.inquiry.answers key i {
+        <li><AnswerButton answer={answer} on.choose={session.reopen(i)}/></li>
+      }
+    </ol>
+  </aside>
+}
+
+view AnswerButton(answer: Answer, on.choose) {
+  check = answer.question.check
+  choice: read Choice? = answer.question.choices.first_where(choice => answer.sign == choice.sign)
+  words = if choice is some(chosen) { caption(check, chosen) } else { "I can’t tell" }
+
+  <button class="plain" aria-label="Change: {title_of(check)}: {words}" on.click={on.choose()}>
+    if choice is some(chosen) {
+      <PictureCanvas
+        picture={check.picture(chosen.stack)}
+        shot={check.topic.shot}
+        width={144}
+        label={words}
+      />
+    } else {
+      <span class="blank" aria-hidden="true">"?"</span>
+    }
+    <span><small>{title_of(check)}</small><span class="answer">{words}</span></span>
+  </button>
+}
