@@ -1,0 +1,50 @@
+import ./description { Description }
+import ./helpers { order_from, order_of, usual }
+import ./order { Role }
+import ./sign { Sign, Topic }
+import ./spot { Picture }
+import ./stack { Settings }
+import ./visit { replay }
+
+const hers: List<Sign?> = [:complete, :fringe, :spilling, :darker, :gaps, :spilling]
+
+test "short fills can hide a halo or a wrong order, so those stay in doubt" {
+  verdict = conclude(replay(Inquiry(Description.usual()), hers))
+  expect verdict.repair.changes() == [:tuck_fills, :clip(:shadows)]
+  expect verdict.doubts == [:setting(:lines_multiply), :order]
+}
+
+test "nothing is in doubt once the order and the paper are known" {
+  description = Description { order: order_of(usual), is_order_known: true, told: [:lines_clear] }
+  verdict = conclude(replay(Inquiry(description), hers))
+  expect verdict.repair.changes() == [:tuck_fills, :clip(:shadows)]
+  expect verdict.doubts == []
+}
+
+test "with no answers, only what was told is repaired" {
+  description = Description { order: order_of([:flats, :lines]), is_order_known: true }
+  verdict = conclude(Inquiry(description))
+  expect verdict.repair.changes() == [:move(:lines, none)]
+  expect verdict.doubts
+    == [:setting(:fills_tucked), :setting(:lines_multiply), :setting(:flats_normal)]
+}
+
+// This looks only at the picture, so it doesn't share a mistake in `corrected`.
+test "whatever was wrong, the repaired picture shows no sign of trouble" (
+  roles: List<Role>,
+  settings: Settings,
+) {
+  order = order_from(roles)
+  after = Picture { stack: repair(Stack { order, settings }).end }
+  expect Topic.whole.sign_in(after) == if order.has(:background) { :complete } else { :on_white }
+  expect Topic.edges.sign_in(after) == :clean
+  if order.has(:shadows) {
+    expect (Topic.shadow_reach.sign_in(after), Topic.shadow_tone.sign_in(after))
+      == (:contained, :darker)
+  }
+
+  if order.has(:highlights) {
+    expect (Topic.light_reach.sign_in(after), Topic.light_tone.sign_in(after))
+      == (:contained, :lighter)
+  }
+}
