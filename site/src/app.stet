@@ -1,6 +1,7 @@
 // A troubleshooter for comic coloring. README.md says how the files fit together.
 import site
 import ./asking { Asking }
+import ./concluding { Concluding }
 import ./cover { Cover }
 import ./describing { Describing }
 import ./session
@@ -28,7 +29,10 @@ view Page() {
       </div>
     } else {
       <TopBar stage={:fix}/>
-      <Trail/>
+      <div class="with-trail">
+        <Concluding verdict={session.verdict}/>
+        <Trail/>
+      </div>
     }
   </main>
 }

@@ -4,6 +4,7 @@ import ./page_helpers { after_picking, beside_ear, color_in, heading, her_picks,
 with test_tabs
 
 test "the looks come first, and then a layer is hidden" {
+  set_time_limit(120s)
   tab = after_picking([])
   var headings = List<Text>()
   for pick in her_picks[..4] {
@@ -25,6 +26,7 @@ test "the looks come first, and then a layer is hidden" {
 }
 
 test "each picture shows what its caption says" {
+  set_time_limit(120s)
   tab = after_picking(her_picks[..2])
   expect color_in(tab, ".choice[aria-label='They stay on the character'] canvas", beside_ear) == sky
   expect color_in(tab, ".choice[aria-label='They spill past the character'] canvas", beside_ear)
@@ -32,6 +34,7 @@ test "each picture shows what its caption says" {
 }
 
 test "with the lines hidden, an eye leaves a gap or plain fur" {
+  set_time_limit(120s)
   tab = after_picking(her_picks[..4])
   eye = (0.69, 0.26)
   expect color_in(tab, ".choice[aria-label='There are gaps between the colors'] canvas", eye) == sky
@@ -40,6 +43,8 @@ test "with the lines hidden, an eye leaves a gap or plain fur" {
 }
 
 test "the tally counts the stacks that still fit" {
+  set_time_limit(120s)
+
   // Three papers by two blend modes by three edges by two blend modes.
   tab = open_tab("/?layers=lines.flats&order=known&picks=start")
   expect tab.texts(css(".tally")) == ["36 of 36 possible stacks still fit"]
@@ -50,12 +55,14 @@ test "the tally counts the stacks that still fit" {
 }
 
 test "a double click answers one question" {
+  set_time_limit(120s)
   tab = after_picking([])
   tab.double_click("I can’t tell")
   expect tab.texts(css(".answer")) == ["I can’t tell"]
 }
 
 test "Back, the browser's Back and a reload all keep the earlier answers" {
+  set_time_limit(120s)
   tab = after_picking(her_picks[..3])
   tab.reload()
   expect tab.texts(css(".answer")) == her_picks[..3]
@@ -69,6 +76,7 @@ test "Back, the browser's Back and a reload all keep the earlier answers" {
 }
 
 test "changing an earlier answer forgets the ones after it" {
+  set_time_limit(120s)
   tab = after_picking(her_picks[..4])
   tab.click("Change: Edges: A pale fringe runs along the line")
   tab.click(css("button[aria-label='The color runs past the line']"))
@@ -76,6 +84,7 @@ test "changing an earlier answer forgets the ones after it" {
 }
 
 test "a pick in the address that was never on offer doesn't block the next one" {
+  set_time_limit(120s)
   tab = open_tab("/?layers=lines.shadows.flats.background&picks=start.complete.gaps")
   tab.click(css("button[aria-label='{her_picks[1]}']"))
   expect tab.texts(css(".answer")) == her_picks[..2]

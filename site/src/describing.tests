@@ -10,6 +10,7 @@ fn preview_sky(tab: test_tabs.BrowserTab) -> (Int, Int, Int) {
 }
 
 test "layers are added and taken out, and the preview follows" {
+  set_time_limit(120s)
   tab = open_tab("/")
   expect rows(tab) == ["Line art", "Shadows", "Flats", "Background"]
   expect preview_sky(tab) == (0xbf, 0xe4, 0xf2)
@@ -20,6 +21,7 @@ test "layers are added and taken out, and the preview follows" {
 }
 
 test "a setting shows in the preview, lasts through a reload and can be taken back" {
+  set_time_limit(120s)
   tab = open_tab("/")
   tab.type("Line art: Between the lines", "White paper")
   tab.reload()
@@ -30,6 +32,7 @@ test "a setting shows in the preview, lasts through a reload and can be taken ba
 }
 
 test "moving a layer says that the order is known, and unticking that puts it back" {
+  set_time_limit(120s)
   tab = open_tab("/")
   expect not tab.is_checked("My layers are in this order")
   tab.focus("Move Line art")

@@ -5,6 +5,7 @@ import ./dial { Dial, Setting }
 import ./inquiry { Inquiry }
 import ./order { Order, Role }
 import ./sign { Sign }
+import ./verdict { conclude }
 import ./visit { Query, Visit, replay }
 
 live visit = Query {
@@ -22,6 +23,7 @@ live opening = Inquiry(@description)
 pub live candidate_count = @opening.suspects.size
 pub live inquiry = replay(@opening, @visit.picks else [])
 pub live question = @inquiry.next_question()
+pub live verdict = conclude(@inquiry)
 
 // These are the picks that were taken, which may be fewer than an edited address has.
 live picks = @inquiry.answers.map(answer => answer.sign)
@@ -47,6 +49,10 @@ pub fn set_order(order: Order) { describe(it => it.set_order(order)) }
 pub fn forget_order() { describe(it => it.forget_order()) }
 
 pub fn start() { go_to([]) }
+
+pub fn start_over() {
+  router.push(address_of(Visit { description: Description.usual() }))
+}
 
 pub fn edit_layers() { router.push(address_of(Visit { description: @description })) }
 

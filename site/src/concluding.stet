@@ -1,0 +1,117 @@
+// The last screen: before and after, the changes, and the two stacks.
+import icons { Icon }
+import extra/zoomable { Zoom, Zoomable }
+import ./advice { instruction, reason, thing_to_check }
+import ./canvas { PictureCanvas }
+import ./repair { Repair, Step }
+import ./sample { Shot }
+import ./session
+import ./spot { Picture }
+import ./stack_list { StackList }
+import ./verdict { Doubt, Verdict }
+
+pub view Concluding(verdict: Verdict) {
+  plan = verdict.repair
+
+  <div class="concluding">
+    <hgroup>
+      <h1 tabindex="-1" autofocus>
+        if plan.steps.is_empty() {
+          "We found nothing to change"
+        } else {
+          "{plan.steps.size.with_noun("change", "changes")} should fix it"
+        }
+      </h1>
+      <p>
+        "Here’s our fox in your stack, and in the corrected one. Zoom in on either to compare them."
+      </p>
+    </hgroup>
+    if session.inquiry.was_look_overruled {
+      <p class="alert warning">
+        "What you saw with the line art hidden doesn’t fit the edges that you picked earlier. We went by the hidden line art, which is easier to judge."
+      </p>
+    }
+    <BeforeAndAfter plan={plan}/>
+    if not plan.steps.is_empty() { <Changes steps={plan.steps}/> }
+    <div class="pair stacks">
+      <StackList title="Your stack" stack={plan.start} plan={plan}/>
+      <StackList title="Corrected stack" stack={plan.end} plan={plan} is_corrected/>
+    </div>
+    <small class="muted">
+      "Wherever you weren’t sure, “Your stack” has the likeliest setting that fits your answers."
+    </small>
+    if not verdict.doubts.is_empty() { <Doubts doubts={verdict.doubts}/> }
+    <footer>
+      <button class="inked" on.click={session.go_back()}>
+        <Icon name={icons.arrow_left}/>"Back"
+      </button>
+      <button class="inked" on.click={session.start_over()}>
+        <Icon name={icons.rotate_ccw}/>"Start over"
+      </button>
+    </footer>
+  </div>
+}
+
+view BeforeAndAfter(plan: Repair) {
+  // The two frames share this, so they always show the same part of the panel.
+  var zoom = Zoom()
+
+  <div class="pair">
+    <Zoomed label="Before" picture={Picture { stack: plan.start }} zoom={edit @zoom}/>
+    <Zoomed label="After" picture={Picture { stack: plan.end }} zoom={edit @zoom}/>
+  </div>
+}
+
+view Zoomed(label: Str, picture: Picture, edit zoom: Zoom) {
+  <figure data-side={label}>
+    <Zoomable label={label} zoom={edit @zoom} most={4.0}>
+      <PictureCanvas picture={picture} width={960} label="The sample panel: {label}"/>
+    </Zoomable>
+    <figcaption class="caption">{label}</figcaption>
+  </figure>
+}
+
+view Changes(steps: [Step]) {
+  <section class="sheet changes">
+    <h2>"What to change"</h2>
+    <ol>
+      for i, step in steps key i {
+        // A fringe is too thin to see in a small picture of the whole panel.
+        is_about_edges = step.change == :tuck_fills
+          or (step.change is :set_blend(:lines, _) and step.before.settings.paper == :halo)
+        shot: Shot = if is_about_edges { :close_up } else { :small }
+        <li>
+          <div class="words">
+            <h3>{instruction(step)}</h3>
+            <p>{reason(step)}</p>
+          </div>
+          <div class="step-pictures">
+            <PictureCanvas
+              picture={Picture { stack: step.before }}
+              shot={shot}
+              width={280}
+              label="Before change {i + 1}"
+            />
+            <Icon name={icons.arrow_right}/>
+            <PictureCanvas
+              picture={Picture { stack: step.after }}
+              shot={shot}
+              width={280}
+              label="After change {i + 1}"
+            />
+          </div>
+        </li>
+      }
+    </ol>
+  </section>
+}
+
+view Doubts(doubts: [Doubt]) {
+  <section class="doubts">
+    <h2>"If it still looks wrong"</h2>
+    <p>"Your answers also fit some less likely stacks, which these would take care of."</p>
+    <ul>
+      for i, doubt in doubts key i { <li>{thing_to_check(doubt)}</li> }
+    </ul>
+  </section>
+}

@@ -1,0 +1,69 @@
+import test_tabs { BrowserTab, css, open_tab }
+import ./page_helpers {
+  after_picking, beside_ear, color_in, heading, her_picks, shaded_fur, shaded_sky, shaded_tail, sky,
+}
+
+with test_tabs
+
+const before = "[data-side=Before] canvas"
+const after = "[data-side=After] canvas"
+
+fn changes(tab: BrowserTab) -> List<Text> { tab.texts(css(".changes h3")) }
+
+fn in_stack(tab: BrowserTab, title: Str, selector: Str) -> List<Text> {
+  tab.texts(css("section[aria-label='{title}'] :is({selector})"))
+}
+
+test "pale fringes and spilled shadows end in two changes, and pictures that show them" {
+  set_time_limit(120s)
+  tab = after_picking(her_picks)
+  expect heading(tab) == "2 changes should fix it"
+  expect changes(tab)
+    == ["Grow the flats until they run under the lines", "Clip the shadows to the flats"]
+  expect in_stack(tab, "Your stack", "mark") == ["Not clipped", "Fills stop short"]
+  expect in_stack(tab, "Corrected stack", "mark") == ["Clipped", "Fills under the lines"]
+  expect in_stack(tab, "Corrected stack", ".tags span")
+    == ["Transparent", "Normal", "Multiply", "Normal"]
+  expect tab.texts(css(".doubts li")) == [
+    "If there’s any white on the line art’s layer, set it to Multiply.",
+    "Make sure that your layers end up in the corrected stack’s order.",
+  ]
+  expect tab.count(css(".alert")) == 0
+
+  expect color_in(tab, before, beside_ear) == shaded_sky
+  expect color_in(tab, after, beside_ear) == sky
+  expect color_in(tab, after, shaded_tail) == shaded_fur
+  expect color_in(tab, "canvas[aria-label='Before change 2']", beside_ear) == shaded_sky
+  expect color_in(tab, "canvas[aria-label='After change 2']", beside_ear) == sky
+}
+
+test "a scan at the bottom of the stack is moved and multiplied, and never merged or deleted" {
+  set_time_limit(120s)
+  tab = open_tab(
+    "/?layers=flats.background.lines&order=known&told=lines_on_white.lines_normal.flats_normal&picks=start.clean.fills_meet"
+  )
+  expect changes(tab) == ["Move the line art to the top", "Set the line art to Multiply"]
+  expect in_stack(tab, "Your stack", "b") == ["Flats", "Background", "Line art"]
+  expect in_stack(tab, "Your stack", "mark") == ["Out of place", "Normal"]
+  expect in_stack(tab, "Corrected stack", "b") == ["Line art", "Flats", "Background"]
+  expect in_stack(tab, "Corrected stack", "mark") == ["Moved", "Multiply"]
+  expect tab.count(css(".doubts")) == 0
+}
+
+test "a healthy stack has nothing to change, and Start over forgets it" {
+  set_time_limit(120s)
+  tab = open_tab("/?layers=lines.flats&picks=start.on_white.clean.fills_meet")
+  expect heading(tab) == "We found nothing to change"
+  expect changes(tab) == []
+  tab.click("Start over")
+  expect tab.texts(css(".layer-name b")) == ["Line art", "Shadows", "Flats", "Background"]
+}
+
+test "answers that disagree are pointed out, and Back reopens the last one" {
+  set_time_limit(120s)
+  tab = open_tab("/?layers=lines.flats&picks=start.on_white.clean.gaps")
+  expect heading(tab) == "1 change should fix it"
+  expect tab.has_text(css(".alert"), "We went by the hidden line art")
+  tab.click("Back")
+  expect heading(tab) == "What’s left where the lines were?"
+}
