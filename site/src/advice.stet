@@ -1,5 +1,6 @@
 // The words of the conclusion: what to change, and why.
 import ./order { Role }
+import ./programs { Program, directions }
 import ./repair { Step }
 import ./stack { Blend, Edge, Paper }
 import ./verdict { Doubt }
@@ -62,4 +63,14 @@ pub fn thing_to_check(doubt: Doubt) -> Text {
       "Make sure that the {setting.dial.role.noun} are clipped."
     :setting(setting) => "Make sure that the {setting.dial.role.noun} are set to {setting.title}."
   }
+}
+
+// The steps as a numbered list, to paste beside the drawing.
+pub fn as_text(steps: [Step], program: Program) -> Text {
+  var text = ""
+  for i, step in steps {
+    text.add("{i + 1}. {instruction(step)}. {directions(step, program)}\n")
+  }
+
+  text
 }

@@ -1,6 +1,6 @@
-import ./helpers { stack_of }
+import ./helpers { order_from, stack_of }
 import ./repair { repair }
-import ./stack { Effect, Settings }
+import ./stack { Effect, Settings, Stack }
 
 test "each kind of change has its own instruction and reason" {
   settings = Settings {
@@ -35,6 +35,15 @@ test "each kind of change has its own instruction and reason" {
     "Multiply can only",
   ]
   for i, step in steps { expect reason(step).starts_with(openings[i]) }
+}
+
+test "no instruction or direction speaks of merging or deleting" (
+  roles: List<Role>,
+  settings: Settings,
+  program: Program,
+) {
+  words = as_text(repair(Stack { order: order_from(roles), settings }).steps, program).lower_ascii()
+  for harm in ["merge", "flatten", "delete"] { expect not words.contains(harm) }
 }
 
 test "a doubt names its layer and the setting that it should have" {

@@ -3,6 +3,7 @@ import icons { Icon }
 import extra/zoomable { Zoom, Zoomable }
 import ./advice { instruction, reason, thing_to_check }
 import ./canvas { PictureCanvas }
+import ./changes { Changes }
 import ./repair { Repair, Step }
 import ./sample { Shot }
 import ./session
@@ -69,41 +70,6 @@ view Zoomed(label: Str, picture: Picture, edit zoom: Zoom) {
     </Zoomable>
     <figcaption class="caption">{label}</figcaption>
   </figure>
-}
-
-view Changes(steps: [Step]) {
-  <section class="sheet changes">
-    <h2>"What to change"</h2>
-    <ol>
-      for i, step in steps key i {
-        // A fringe is too thin to see in a small picture of the whole panel.
-        is_about_edges = step.change == :tuck_fills
-          or (step.change is :set_blend(:lines, _) and step.before.settings.paper == :halo)
-        shot: Shot = if is_about_edges { :close_up } else { :small }
-        <li>
-          <div class="words">
-            <h3>{instruction(step)}</h3>
-            <p>{reason(step)}</p>
-          </div>
-          <div class="step-pictures">
-            <PictureCanvas
-              picture={Picture { stack: step.before }}
-              shot={shot}
-              width={280}
-              label="Before change {i + 1}"
-            />
-            <Icon name={icons.arrow_right}/>
-            <PictureCanvas
-              picture={Picture { stack: step.after }}
-              shot={shot}
-              width={280}
-              label="After change {i + 1}"
-            />
-          </div>
-        </li>
-      }
-    </ol>
-  </section>
 }
 
 view Doubts(doubts: [Doubt]) {

@@ -1,0 +1,76 @@
+// The list of changes, with directions for someone's own painting program.
+import icons { Icon }
+import storage
+import ./advice { as_text, instruction, reason }
+import ./canvas { PictureCanvas }
+import ./programs { Program, directions }
+import ./repair { Step }
+import ./sample { Shot }
+import ./spot { Picture }
+
+live saved_program = storage.slot<Text>("program", Program.clip_studio.name)
+live program = Program.from_name(@saved_program.value) else :clip_studio
+
+pub view Changes(steps: [Step]) {
+  var notice = ""
+
+  action copy_steps() {
+    restart if running
+
+    was_copied = await Clipboard.write(as_text(steps, @program))
+    @notice = if was_copied { "Copied." } else { "This browser wouldn’t copy it." }
+    await sleep(4s)
+    @notice = ""
+  }
+
+  <section class="sheet changes">
+    <header>
+      <h2>"What to change"</h2>
+      <small role="status">{@notice}</small>
+      <select
+        aria-label="Your painting program"
+        value={@program}
+        on.change={@saved_program.set(value.name)}
+      >
+        for choice in Program.all { <option value={choice.name}>{choice.title}</option> }
+      </select>
+      <button class="inked" on.click={copy_steps()}>
+        <Icon name={icons.clipboard}/>"Copy the steps"
+      </button>
+    </header>
+    <ol>
+      for i, step in steps key i { <StepRow step={step} number={i + 1}/> }
+    </ol>
+  </section>
+}
+
+view StepRow(step: Step, number: Int) {
+  <li>
+    <div class="words">
+      <h3>{instruction(step)}</h3>
+      <p>{reason(step)}</p>
+      <p class="directions"><b>"In {@program.title}: "</b>{directions(step, @program)}</p>
+    </div>
+    <div class="step-pictures">
+      <PictureCanvas
+        picture={Picture { stack: step.before }}
+        shot={shot_for(step)}
+        width={280}
+        label="Before change {number}"
+      />
+      <Icon name={icons.arrow_right}/>
+      <PictureCanvas
+        picture={Picture { stack: step.after }}
+        shot={shot_for(step)}
+        width={280}
+        label="After change {number}"
+      />
+    </div>
+  </li>
+}
+
+// A fringe is too thin to see in a small picture of the whole panel.
+fn shot_for(step: Step) -> Shot {
+  clears_halo = step.change is :set_blend(:lines, _) and step.before.settings.paper == :halo
+  if clears_halo or step.change == :tuck_fills { :close_up } else { :small }
+}
