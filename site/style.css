@@ -9,6 +9,7 @@
   --ink: light-dark(#2b1d2e, #f3e9dc);
   --outline: light-dark(#2b1d2e, #0d0a10);
   --rule: light-dark(#e3d7c0, #463a4f);
+  --dots: light-dark(#e8dcc4, #2f2636);
   --fox: light-dark(#c9490e, #ff9a5c);
   --yellow: #ffd95e;
   --on-yellow: #2b1d2e;
@@ -18,9 +19,12 @@
   --font-heading: ui-rounded, "Arial Rounded MT Bold", "Trebuchet MS", system-ui, sans-serif;
 }
 
+/* This keeps a focused field clear of the form's sticky footer. */
+html { scroll-padding-bottom: 5rem; }
+
 body {
   min-height: 100dvh;
-  background: radial-gradient(var(--rule) 0.8px, transparent 1.2px) 0 0 / 14px 14px, var(--paper);
+  background: radial-gradient(var(--dots) 0.8px, transparent 1.2px) 0 0 / 14px 14px, var(--paper);
   color: var(--ink);
 }
 

@@ -10,7 +10,13 @@ pub view Asking(question: Question) {
   <section class="asking">
     if question.check.hidden is some(role) { <HideFirst role={role}/> }
     <hgroup>
-      <h1 tabindex="-1" autofocus>{prompt(question.check.topic)}</h1>
+      <h1
+        tabindex="-1"
+        autofocus
+        aria-describedby={if question.check.hidden is not none { "hide-first" }}
+      >
+        {prompt(question.check.topic)}
+      </h1>
       <p>{hint(question.check.topic)}</p>
     </hgroup>
     <ul class="choices" data-count={question.choices.size}>
@@ -43,7 +49,7 @@ pub view Asking(question: Question) {
 view HideFirst(role: Role) {
   <div class="hide-first">
     <div class="eye" aria-hidden="true"><Icon name={icons.eye_off}/>{role.title}</div>
-    <p>
+    <p id="hide-first">
       <b>"In your own file, hide just the {role.noun}."</b>
       " Click the eye or the tick beside that layer, and turn it back on when you’ve answered."
     </p>

@@ -67,3 +67,12 @@ test "answers that disagree are pointed out, and Back reopens the last one" {
   tab.click("Back")
   expect heading(tab) == "What’s left where the lines were?"
 }
+
+test "zooming in on one picture zooms the other" {
+  set_time_limit(120s)
+  tab = open_tab("/?layers=lines.flats&picks=start.on_white.fringe.gaps")
+  width = tab.bounding_box(css(after)).width
+  tab.click(css("[data-side=Before] button[aria-label='Zoom in']"))
+  test_tabs.wait(1s)
+  expect tab.bounding_box(css(after)).width > 1.9 * width
+}

@@ -20,5 +20,16 @@ figcaption { position: absolute; inset: auto auto -0.8rem 0.4rem; }
 }
 
 @media (max-width: 36rem) {
-  figcaption { left: 0.15rem; padding-inline: 0.25rem; font-size: 0.62rem; letter-spacing: 0; text-transform: none; }
+  figcaption.caption {
+    position: static;
+    width: auto;
+    padding-inline: 0.1rem;
+    border-top: 0;
+    font-size: 0.62rem;
+    letter-spacing: 0;
+    text-align: center;
+    text-transform: none;
+  }
+
+  figure { display: grid; grid-template-rows: auto 1fr; }
 }

@@ -42,10 +42,18 @@ h2 + p { margin-top: -0.6rem; }
 .order-note { display: grid; gap: 0.15rem; }
 
 /* The way on stays in sight, however long the form is. */
-.start {
+footer {
   position: sticky;
-  bottom: 0.9rem;
-  justify-self: end;
+  bottom: 0;
+  display: flex;
+  justify-content: end;
+  margin: -0.9rem -0.3rem -0.6rem;
+  padding: 0.7rem 0.3rem;
+  border-top: 1.5px solid var(--rule);
+  background: var(--sheet);
+}
+
+.start {
   height: auto;
   padding: 0.7rem 1.2rem;
   border: 2.5px solid var(--outline);
@@ -53,7 +61,7 @@ h2 + p { margin-top: -0.6rem; }
   font: 800 1.05rem var(--font-heading);
 }
 
-details { font-size: 0.9rem; }
+details { border: 0; font-size: 0.9rem; }
 dl { display: grid; grid-template-columns: minmax(0, 9rem) minmax(0, 1fr); gap: 0.4rem 1rem; margin-top: 0.5rem; }
 dt { font-weight: 700; }
 dd { margin: 0; }

@@ -25,9 +25,11 @@ pub view Describing() {
       <LayerChoices/>
       <LayerList/>
       <Glossary/>
-      <button class="primary start" on.click={session.start()}>
-        "Show me the pictures"<Icon name={icons.arrow_right}/>
-      </button>
+      <footer>
+        <button class="primary start" on.click={session.start()}>
+          "Show me the pictures"<Icon name={icons.arrow_right}/>
+        </button>
+      </footer>
     </section>
     <Preview/>
   </div>

@@ -68,7 +68,7 @@ fn tail() -> List<Mark> {
     ),
     :light(
       path(
-        "M 372 150 C 372 184 338 204 334 232 C 330 256 318 274 296 284 C 292 262 302 250 304 230 C 308 196 346 180 372 150 Z"
+        "M 376 146 C 378 186 346 206 342 234 C 338 260 324 280 296 290 C 290 262 290 246 294 224 C 300 186 336 156 376 146 Z"
       )
     ),
   ]
@@ -101,7 +101,7 @@ fn body() -> List<Mark> {
     ),
     :light(
       path(
-        "M 160 244 C 158 272 154 296 160 318 C 144 326 126 320 122 304 C 122 278 138 256 160 244 Z"
+        "M 170 240 C 168 272 164 296 170 322 C 144 334 110 328 106 304 C 106 274 134 248 170 240 Z"
       )
     ),
     :shape(:brown, paw),
@@ -142,7 +142,7 @@ fn ears() -> List<Mark> {
     :patch(:brown, tip),
     :patch(:cream, inside),
     :light(
-      path("M 126 50 C 136 60 138 90 146 112 C 132 114 118 100 114 82 C 112 68 118 56 126 50 Z")
+      path("M 130 30 C 142 56 142 90 152 116 C 128 124 106 106 102 80 C 100 58 112 38 130 30 Z")
     ),
     :shape(:fur, mirrored(ear)),
     :patch(:brown, mirrored(tip)),
@@ -174,7 +174,7 @@ fn head() -> List<Mark> {
     ),
     :light(
       path(
-        "M 206 92 C 176 98 156 118 148 146 C 144 160 138 172 136 182 C 118 184 100 172 100 156 C 112 142 126 130 134 116 C 150 90 176 78 206 92 Z"
+        "M 222 94 C 186 100 164 118 156 146 C 150 160 144 174 142 186 C 116 192 86 178 84 152 C 90 128 116 116 132 108 C 152 84 186 76 222 94 Z"
       )
     ),
   ]

@@ -1,0 +1,26 @@
+import test_tabs { css, open_tab }
+import ./page_helpers { her_picks }
+
+with test_tabs
+
+test "each screen fits a phone, and a new one starts at its top" {
+  set_time_limit(120s)
+  tab = open_tab("/")
+  tab.resize(360, 560)
+  expect not tab.overflows_horizontally(css("html"))
+  tab.click("Show me the pictures")
+  for pick in her_picks {
+    expect not tab.overflows_horizontally(css("html"))
+    expect tab.bounding_box(css(".top-bar")).y >= 0.0
+    tab.focus("I can’t tell")
+    tab.click(css("button[aria-label='{pick}']"))
+  }
+
+  expect not tab.overflows_horizontally(css("html"))
+  expect tab.bounding_box(css(".top-bar")).y >= 0.0
+}
+
+test "clicking about at random breaks nothing" {
+  set_time_limit(180s)
+  open_tab("/?layers=lines.shadows.flats&picks=start.on_white.fringe").run_random_steps(30)
+}
