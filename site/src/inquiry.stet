@@ -6,7 +6,7 @@ import ./sign { Sign }
 import ./stack { Stack }
 
 // A thin fringe is easy to miss or to imagine, but gaps are plain once the lines are hidden. So
-// that check is always made, and it wins if the two disagree.
+// that check is made even if the edges seem settled, and it wins if the two disagree.
 const look_at_edges = Check { topic: :edges }
 const hide_the_lines = Check { topic: :seams, hidden: :lines }
 
@@ -28,7 +28,9 @@ pub type Inquiry {
 }
   claim not @suspects.is_empty()
   claim every stack in @suspects { @pool.has(stack) }
-  claim every stack in @pool { fits(stack, @description) }
+  claim every stack in @pool {
+    @description.candidates().has(stack) and fits(stack, @description)
+  }
   claim every answer in @answers {
     every stack in @pool {
       answer.question.check == look_at_edges or answer.agrees_with(stack)
@@ -58,8 +60,12 @@ pub fn Inquiry.diagnosis(self) -> Stack {
 pub fn Inquiry.next_question(self) -> Question? {
   claim if result is some(question) {
     every choice in question.choices {
-      @pool.has(choice.stack) and fits(choice.stack, @description)
+      @description.candidates().has(choice.stack) and fits(choice.stack, @description)
     }
+  }
+
+  claim if result is some(question) {
+    every stack in @suspects { question.offers(question.check.sign_of(stack)) }
   }
 
   for check in @checks_left() {

@@ -43,7 +43,7 @@ pub fn Order.moved(self, role: Role, under: Role?) -> Order {
   claim is_permutation(result.roles, @roles)
 
   from = @roles.find(role) else return self
-  var roles = @roles
+  var roles = copy @roles
   _ = roles.remove(from)
   to = if under is some(above) { (roles.find(above) else return self) + 1 } else { 0 }
   roles.insert(to, role)

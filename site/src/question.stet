@@ -57,6 +57,12 @@ pub fn Question.about(check: Check, stacks: [Stack]) -> Question? {
     every stack in stacks { question.offers(check.sign_of(stack)) }
   }
 
+  claim if result is none {
+    every a in stacks {
+      every b in stacks { check.sign_of(a) == check.sign_of(b) }
+    }
+  }
+
   var choices = List<Choice>()
   for at, stack in stacks {
     invariant every choice in choices {

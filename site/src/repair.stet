@@ -10,7 +10,7 @@ pub fn changed(stack: Stack, change: Change) -> Stack {
   claim is_permutation(result.order.roles, stack.order.roles)
   claim result.order.has(:lines) and result.settings.paper == stack.settings.paper
 
-  var after = stack
+  var after = copy stack
   match change {
     :move(role, under) => after.order = stack.order.moved(role, under)
     :set_blend(role, blend) => after.settings.set_blend(role, blend)
