@@ -24,3 +24,20 @@ test "clicking about at random breaks nothing" {
   set_time_limit(180s)
   open_tab("/?layers=lines.shadows.flats&picks=start.on_white.fringe").run_random_steps(30)
 }
+
+test "with every layer and no answers at all, everything is left in doubt" {
+  set_time_limit(120s)
+  tab = open_tab("/")
+  tab.click(css("label", text: "Highlights"))
+  tab.click("Show me the pictures")
+  for _ in 0..7 {
+    test_tabs.wait(1s)
+    tab.click("I can’t tell")
+  }
+
+  // There are 6 mixes for each of four layers, and 1 + 4 × 4 orders.
+  expect tab.texts(css(".tally")) == ["22,032 of 22,032 possible stacks still fit"]
+
+  // That's the order, and each dial but the paper.
+  expect tab.count(css(".doubts li")) == 8
+}
