@@ -39,7 +39,7 @@ h2 + p { margin-top: -0.6rem; }
 .dials select { width: 100%; font-size: 0.9rem; }
 .told select { border-color: var(--primary); font-weight: 700; }
 
-.order-note { display: grid; gap: 0.15rem; }
+.order-note { display: flex; flex-wrap: wrap; gap: 0.15rem 1rem; align-items: center; }
 
 /* The way on stays in sight, however long the form is. */
 footer {

@@ -23,6 +23,7 @@ pub view Describing() {
         "Fill in what you know. “Not sure” is a fine answer: that’s what the pictures are for."
       </p>
       <LayerChoices/>
+      <OrderChoice/>
       <LayerList/>
       <Glossary/>
       <footer>
@@ -68,6 +69,9 @@ view LayerList() {
   >
     view row(role) { <LayerRow role={role}/> }
   </Sortable>
+}
+
+view OrderChoice() {
   <div class="order-note">
     <label>
       <input
@@ -81,13 +85,13 @@ view LayerList() {
           }
         }
       />
-      "My layers are in this order"
+      "My layers are in the order below"
     </label>
     <small>
       if session.description.is_order_known {
         "We’ll take your word for it, with the top layer first."
       } else {
-        "Drag them to match yours, or leave this and we’ll try each one out of place."
+        "Drag them to match yours, or we’ll try each one out of place."
       }
     </small>
   </div>

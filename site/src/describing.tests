@@ -34,11 +34,11 @@ test "a setting shows in the preview, lasts through a reload and can be taken ba
 test "moving a layer says that the order is known, and unticking that puts it back" {
   set_time_limit(120s)
   tab = open_tab("/")
-  expect not tab.is_checked("My layers are in this order")
+  expect not tab.is_checked("My layers are in the order below")
   tab.focus("Move Line art")
   for key in ["space", "down", "down", "space"] { tab.press(key) }
   expect rows(tab) == ["Shadows", "Flats", "Line art", "Background"]
-  expect tab.is_checked("My layers are in this order")
-  tab.click("My layers are in this order")
+  expect tab.is_checked("My layers are in the order below")
+  tab.click("My layers are in the order below")
   expect rows(tab) == ["Line art", "Shadows", "Flats", "Background"]
 }
