@@ -89,3 +89,17 @@ test "a pick in the address that was never on offer doesn't block the next one" 
   tab.click(css("button[aria-label='{her_picks[1]}']"))
   expect tab.texts(css(".answer")) == her_picks[..2]
 }
+
+test "the trail shows the picture that was picked" {
+  set_time_limit(120s)
+  tab = after_picking(["The character is gone"])
+  expect color_in(tab, ".trail canvas", (0.45, 0.3)) == sky
+}
+
+test "a character on white is only called a fault if there's a background to lose" {
+  set_time_limit(120s)
+  tab = open_tab("/?layers=lines.flats&picks=start")
+  expect tab.texts(css(".choice"))[0] == "Lines and colors show, on plain white"
+  tab.visit("/?layers=lines.flats.background&picks=start")
+  expect tab.texts(css(".choice"))[1] == "My background has gone missing"
+}

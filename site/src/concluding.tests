@@ -76,3 +76,14 @@ test "zooming in on one picture zooms the other" {
   test_tabs.wait(1s)
   expect tab.bounding_box(css(after)).width > 1.9 * width
 }
+
+test "each row of a stack shows its own layer" {
+  set_time_limit(120s)
+  tab = open_tab(
+    "/?layers=background.flats.lines&order=known&told=lines_on_white&picks=start.unsure.unsure"
+  )
+  corner = (0.3, 0.04)
+  expect color_in(tab, "[aria-label='Your stack'] li:first-child canvas", corner) == sky
+  expect color_in(tab, "[aria-label='Corrected stack'] li:first-child canvas", corner)
+    == (255, 255, 255)
+}
