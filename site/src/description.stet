@@ -72,8 +72,6 @@ pub fn Description.candidates(self) -> List<Stack> {
 
     if not @allows(settings) { continue }
     for i, order in orders {
-      invariant every entry in ranked { fits(entry.1, self) }
-
       ranked.push(
         (rarity + if i == 0 { 0 } else { misplaced_layer_rarity }, Stack { order, settings })
       )

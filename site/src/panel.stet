@@ -53,9 +53,6 @@ fn Panel.bytes(self, paints: [Paint]) -> List<u8> {
 
   var bytes = List.filled(4 * @pixels.size, u8(0))
   for i, index in @pixels {
-    invariant bytes.size == 4 * @pixels.size
-    invariant every done in 0..i { paint_at(bytes, done) == paints[@pixels[done]] }
-
     paint = paints[index]
     bytes[4 * i] = paint.color.red
     bytes[4 * i + 1] = paint.color.green

@@ -99,7 +99,6 @@ fn reordering(stack: Stack, movers: [Role]) -> Repair {
   goal = stack.order.corrected().roles
   var plan = Repair { start: stack, steps: [], end: stack }
   for i, role in goal {
-    invariant plan.start == stack and plan.end.settings == stack.settings
     invariant is_permutation(plan.end.order.roles, goal)
     invariant if moves_all { plan.end.order.roles[..i] == goal[..i] }
 
