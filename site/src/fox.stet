@@ -172,9 +172,11 @@ fn head() -> List<Mark> {
         "M 264 90 C 282 126 284 160 268 182 C 248 202 200 206 164 200 C 186 226 250 230 290 212 C 322 198 338 180 336 158 C 326 128 302 96 264 90 Z"
       )
     ),
+    // This stays off the sky beside the cheek, where the close-up is. A highlight that spills turns
+    // the sky nearly white, and would hide a pale fringe there.
     :light(
       path(
-        "M 222 94 C 186 100 164 118 156 146 C 150 160 144 174 142 186 C 116 192 86 178 84 152 C 90 128 116 116 132 108 C 152 84 186 76 222 94 Z"
+        "M 222 94 C 186 100 164 118 156 146 C 150 160 144 174 142 186 C 134 172 134 152 141 136 C 126 136 100 140 92 126 C 94 110 116 110 132 106 C 152 84 186 76 222 94 Z"
       )
     ),
   ]

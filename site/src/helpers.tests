@@ -18,3 +18,18 @@ pub fn order_from(roles: [Role]) -> Order {
 
   order_of(kept)
 }
+
+// The line art and the flats, with each choice of the other three layers.
+pub fn every_layer_set() -> List<List<Role>> {
+  var sets: List<List<Role>> = [Role.all]
+  for extra in [Role.highlights, Role.shadows, Role.background] {
+    sets += sets.map(roles => roles.filter(role => role != extra))
+  }
+
+  sets
+}
+
+pub fn permutations(roles: [Role]) -> List<List<Role>> {
+  if roles.is_empty() { return [[]] }
+  roles.flat_map(top => permutations(roles.filter(role => role != top)).map(rest => [top] + rest))
+}

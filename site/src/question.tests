@@ -1,8 +1,10 @@
+import ./color { Color }
 import ./description { Description }
-import ./helpers { order_of, usual }
+import ./helpers { every_layer_set, order_of, permutations, usual }
 import ./inquiry { Answer, Inquiry }
 import ./sample { Shot, draw_panel }
 import ./spot { Spot }
+import ./visit { replay }
 import ./wording { caption }
 
 // Every question that some run of picks leads to.
@@ -25,8 +27,7 @@ fn areas(panel: Panel) -> List<Int> {
 }
 
 // Whether some channel is off by a tenth of its range.
-fn plainly_differ(a: Picture, b: Picture, spot: Spot) -> Bool {
-  (one, other) = (a.color_of(spot), b.color_of(spot))
+fn plainly_differ(one: Color, other: Color) -> Bool {
   [(one.red, other.red), (one.green, other.green), (one.blue, other.blue)].any(
     ((x, y)) => (Int(x) - Int(y)).abs() > 25
   )
@@ -36,7 +37,7 @@ fn plainly_differ(a: Picture, b: Picture, spot: Spot) -> Bool {
 fn percent_apart(panel: Panel, area_of: [Int], a: Picture, b: Picture) -> Int {
   var area = 0
   for i, spot in panel.spots {
-    if plainly_differ(a, b, spot) { area += area_of[i] }
+    if plainly_differ(a.color_of(spot), b.color_of(spot)) { area += area_of[i] }
   }
 
   100 * area / panel.pixels.size
@@ -71,4 +72,92 @@ test "any two choices have different captions, and plainly differ on 2% of their
       }
     }
   }
+}
+
+// The spots that the test below counts, largest first, with their areas. To leave a spot out only
+// makes that test harder to pass. Without the specks, and the brushwork that the topic isn't about,
+// most stacks look alike, so there are few enough looks to compare every pair.
+fn spots_that_count(panel: Panel, topic: Topic) -> List<(Spot, Int)> {
+  var found = List<(Spot, Int)>()
+  for i, area in areas(panel) {
+    spot = panel.spots[i]
+    if spot.is_shaded and topic is not :shadow_reach | :shadow_tone { continue }
+    if spot.is_lit and topic is not :light_reach | :light_tone { continue }
+    if 1000 * area >= panel.pixels.size { found.push((spot, area)) }
+  }
+
+  found.sorted_by(((_, area)) => -area)
+}
+
+// A picture's sign, and its color on each spot that counts.
+data Look { sign: Sign, colors: List<Color> }
+
+// Each look that the stacks have, with the first stack that has it.
+fn looks_of(check: Check, stacks: [Stack], spots: [(Spot, Int)]) -> Map<Look, Stack> {
+  var looks = Map<Look, Stack>()
+  for stack in stacks {
+    picture = check.picture(stack)
+    colors = spots.map(((spot, _)) => picture.color_of(spot))
+    _ = looks.get_or_insert(Look { sign: check.sign_of(stack), colors }, stack)
+  }
+
+  looks
+}
+
+fn differ_by(least_area: Int, a: Look, b: Look, spots: [(Spot, Int)]) -> Bool {
+  var total = 0
+  for i, (_, area) in spots {
+    if plainly_differ(a.colors[i], b.colors[i]) { total += area }
+    if total >= least_area { return true }
+  }
+
+  false
+}
+
+// Two of the stacks that have different signs, and yet plainly differ on under 2% of the panel.
+fn too_alike(check: Check, stacks: [Stack], panel: Panel) -> (Stack, Stack)? {
+  spots = spots_that_count(panel, check.topic)
+  least_area = panel.pixels.size.ceil_div(50)
+  looks = looks_of(check, stacks, spots)
+  for a, one in looks {
+    for b, other in looks {
+      if Int(a.sign) < Int(b.sign) and not differ_by(least_area, a, b, spots) {
+        return (one, other)
+      }
+    }
+  }
+
+  none
+}
+
+// A question's choices are stacks of the same layers with different signs. So this covers every
+// question, whatever was told, picked or skipped on the way to it.
+test "any two stacks that could be choices plainly differ on 2% of their pixels" {
+  set_time_limit(300s)
+  panels = Shot.all.map(draw_panel)
+  for roles in every_layer_set() {
+    stacks = permutations(roles).flat_map(order => {
+      Description { order: order_of(order), is_order_known: true }.candidates()
+    })
+
+    for check in checks_for(order_of(roles)) {
+      expect (check, too_alike(check, stacks, panels[Int(check.topic.shot)])) == (check, none)
+    }
+  }
+}
+
+test "a halo beside buried lines shows, even where the highlights light up the sky" {
+  inquiry = Inquiry(Description {
+    order: order_of([:flats, :lines, :highlights, :background]),
+    is_order_known: true,
+    told: [:light_unclipped],
+  })
+
+  question = replay(inquiry, [:lines_buried]).next_question() else panic("It gave up.")
+  [clean, fringe, ..] = question.choices else panic("There are always two choices.")
+  expect (clean.sign, fringe.sign) == (:clean, :fringe)
+
+  panel = draw_panel(:close_up)
+  (a, b) = (question.check.picture(clean.stack), question.check.picture(fringe.stack))
+  expect percent_apart(panel, areas(panel), a, b) >= 2
 }
