@@ -1,5 +1,6 @@
+import ./dial { Setting }
 import ./helpers { order_from, stack_of }
-import ./repair { repair }
+import ./repair { Change, changed, repair }
 import ./stack { Effect, Settings, Stack }
 
 test "each kind of change has its own instruction and reason" {
@@ -50,4 +51,90 @@ test "a doubt names its layer and the setting that it should have" {
   expect thing_to_check(:setting(:light_clipped)) == "Make sure that the highlights are clipped."
   expect thing_to_check(:setting(:shadows_multiply))
     == "Make sure that the shadows are set to Multiply."
+}
+
+test "the other instructions and reasons fit their faults too" {
+  settings = Settings {
+    paper: :halo,
+    edge: :short,
+    shadows: Effect { blend: :normal, is_clipped: false },
+    highlights: Effect { blend: :normal },
+  }
+
+  steps = repair(stack_of([:lines, :flats, :shadows, :highlights], settings: settings)).steps
+    + repair(stack_of([:flats, :lines, :shadows])).steps
+  expect steps.map(step => "{instruction(step)}: {reason(step).words().list()[..4].join(" ")}") == [
+    "Move the highlights to just under the line art: There they light up",
+    "Move the shadows to just under the highlights: Shadows have to be",
+    "Set the line art to Multiply: Erasing the paper left",
+    "Grow the flats until they run under the lines: The bucket stops at",
+    "Clip the shadows to the flats: Without clipping, every stroke",
+    "Set the shadows to Multiply: On Normal, the shadow’s",
+    "Set the highlights to Screen: On Normal, the highlight’s",
+    "Move the flats to just under the shadows: The flats are the",
+  ]
+}
+
+test "each doubt that can be listed has its own words" {
+  settings: List<Setting> = [
+    :lines_multiply, :light_screen, :shadows_clipped, :fills_tucked, :flats_normal,
+  ]
+  expect settings.map(setting => thing_to_check(:setting(setting))) == [
+    "If there’s any white on the line art’s layer, set it to Multiply.",
+    "Make sure that the highlights are set to Screen.",
+    "Make sure that the shadows are clipped.",
+    "Make sure that the flats end under the lines.",
+    "Make sure that the flats are set to Normal.",
+  ]
+}
+
+// Every change, made to a stack with each fault that its words depend on.
+fn every_step() -> List<Step> {
+  var changes: List<Change> = [:tuck_fills]
+  for role in Role.all {
+    changes += [Change.clip(role), Change.move(role, none)]
+    changes += Role.all.map(above => Change.move(role, above))
+    changes += Blend.all.map(blend => Change.set_blend(role, blend))
+  }
+
+  Setting.all.flat_map(setting => {
+    before = stack_of(Role.all, settings: setting.applied_to(Settings {}))
+    changes.map(change => Step { before, change, after: changed(before, change) })
+  })
+}
+
+fn has_any(text: Str, words: [Str]) -> Bool { words.any(word => text.lower_ascii().contains(word)) }
+
+const ways_to_lose_a_layer: List<Str> = [
+  "merg", "flatten", "delet", "remov", "combin", "discard", "trash", "pinch",
+]
+
+const ways_to_repaint: List<Str> = [
+  "eras", "fill", "colordrop", "wand", "brush", "paint", "clear", "cut", "trim", "grow",
+]
+
+// She acts on the words, and no claim covers those.
+test "no step has her repaint anything but the flats, or names the line art as the layer to work on" {
+  for step in every_step() {
+    expect not has_any(instruction(step), ways_to_lose_a_layer)
+    expect not has_any(reason(step), ways_to_lose_a_layer)
+    if has_any(instruction(step), ways_to_repaint) {
+      expect instruction(step).words().list()[1..3] == ["the", "flats"]
+    }
+
+    for program in Program.all {
+      text = directions(step, program)
+      expect not has_any(text, ways_to_lose_a_layer)
+      if has_any(text, ways_to_repaint) {
+        expect step.change == :tuck_fills
+        expect has_any(text, ["on the flats", "select the flats"])
+      }
+
+      // These two are safe: a reference layer is only read, and the other is a warning.
+      rest = text
+        .replace("Make the line art the Reference.", "")
+        .replace("Check that the line art isn’t the selected layer.", "")
+      expect not has_any(rest, ["line art", "lines", "the ink"])
+    }
+  }
 }
