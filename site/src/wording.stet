@@ -1,6 +1,6 @@
 // The words of each question and of its choices.
 import ./order { Role }
-import ./question { Check, Choice }
+import ./question { Check, Choice, Question }
 import ./sign { Sign, Topic }
 
 pub table prompt(topic: Topic) -> Str {
@@ -41,6 +41,12 @@ pub fn caption(check: Check, choice: Choice) -> Str {
   expects_scenery = choice.stack.order.has(:background) and check.hidden != :background
   if choice.sign == :on_white and expects_scenery { return "My background has gone missing" }
   caption_of(choice.sign, check.topic, check.hidden)
+}
+
+// Someone who can't see the pictures has only the captions to choose by.
+pub proof fn no_two_captions_are_the_same(question: Question, i: Size, j: Size) {
+  require i < j < question.choices.size
+  claim caption(question.check, question.choices[i]) != caption(question.check, question.choices[j])
 }
 
 table caption_of(sign: Sign, topic: Topic, hidden: Role?) -> Str {
