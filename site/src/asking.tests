@@ -1,5 +1,13 @@
 import test_tabs { css, open_tab }
-import ./page_helpers { after_picking, beside_ear, color_in, heading, her_picks, shaded_sky, sky }
+import ./helpers { order_of }
+import ./description { Description }
+import ./inquiry { Answer, Inquiry }
+import ./page_helpers {
+  after_picking, beside_ear, color_in, expect_picture, heading, her_picks, landmarks, shaded_fur,
+  shaded_sky, shaded_side, sky,
+}
+import ./sample { Shot, draw_panel }
+import ./sign { Sign }
 
 with test_tabs
 
@@ -102,4 +110,84 @@ test "a character on white is only called a fault if there's a background to los
   expect tab.texts(css(".choice"))[0] == "Lines and colors show, on plain white"
   tab.visit("/?layers=lines.flats.background&picks=start")
   expect tab.texts(css(".choice"))[1] == "My background has gone missing"
+}
+
+test "the banner names the layer that the pictures hide" {
+  set_time_limit(120s)
+  tab = after_picking(["The character is gone"])
+  expect tab.texts(css(".hide-first b")) == ["In your own file, hide just the background."]
+  expect tab.texts(css(".hide-first .eye")) == ["Background"]
+  expect color_in(tab, ".choices li:first-child canvas", beside_ear) == (255, 255, 255)
+
+  tab.visit(
+    "/?layers=lines.highlights.shadows.flats.background&picks=start.lines_buried.clean.spilling.darker.unseen.fills_meet"
+  )
+  expect tab.texts(css(".hide-first b")) == ["In your own file, hide just the flats."]
+  expect tab.texts(css(".hide-first .eye")) == ["Flats"]
+  expect color_in(tab, ".choices li:first-child canvas", (0.45, 0.3)) == sky
+}
+
+test "each blend mode's picture is over the caption that describes it" {
+  set_time_limit(120s)
+  tab = after_picking(her_picks[..3])
+  expect tab.texts(css(".choice")) == [
+    "They darken it, and it shows through",
+    "They cover it with one flat color",
+    "They lighten it, and it shows through",
+  ]
+
+  // These are the shade multiplied with the fur, by itself, and screened over the fur.
+  expect [1, 2, 3].map(n => color_in(tab, ".choices li:nth-child({n}) canvas", shaded_side))
+    == [shaded_fur, (0xb3, 0x9d, 0xdb), (0xfa, 0xc9, 0xe2)]
+}
+
+test "an answer that was given with a layer hidden is shown with it hidden" {
+  set_time_limit(120s)
+  tab = after_picking(her_picks[..5])
+  eye = (0.69, 0.29)
+  expect tab.texts(css(".trail li:last-child small")) == ["Fills, line art hidden"]
+  expect color_in(tab, ".trail li:last-child canvas", eye) == sky
+  expect color_in(tab, ".trail li:nth-child(3) canvas", eye) == (0x2b, 0x1d, 0x2e)
+}
+
+// The proofs end at the pictures that a question holds. This follows those onto the screen.
+test "every choice, and every answer in the trail, is drawn from its own stack" {
+  set_time_limit(300s)
+  panels = Shot.all.map(draw_panel)
+  fine = panels.map(panel => landmarks(panel, panel.width / 80))
+  coarse = panels.map(panel => landmarks(panel, panel.width / 30))
+  expect fine[Int(Shot.wide)].any((spot, _) => spot.is_shaded and spot.hue is none)
+  expect fine[Int(Shot.wide)].any((spot, _) => spot.is_lit and spot.hue is not none)
+
+  runs: List<List<Sign>> = [
+    [:complete, :fringe, :spilling, :darker, :spilling, :lighter, :gaps],
+    [:scenery_only, :on_white, :clean, :contained],
+    [:lines_buried, :clean, :spilling, :darker, :unseen, :fills_meet, :darker],
+  ]
+
+  for picks in runs {
+    tab = open_tab("/?layers=lines.highlights.shadows.flats.background&picks=start")
+    var inquiry = Inquiry(Description { order: order_of(Role.all) })
+    for sign in picks {
+      question = inquiry.next_question() else panic("There are more picks than questions.")
+      check = question.check
+      shot = Int(check.topic.shot)
+      expect tab.texts(css(".choice"))
+        == question.choices.map(choice => Text(caption(check, choice)))
+      for i, choice in question.choices {
+        expect_picture(
+          tab,
+          ".choices li:nth-child({i + 1}) canvas",
+          check.picture(choice.stack),
+          fine[shot],
+        )
+      }
+
+      chosen =
+        question.choices.first_where(choice => choice.sign == sign) else panic("It's not on offer.")
+      tab.click(css("button[aria-label='{caption(check, chosen)}']"))
+      expect_picture(tab, ".trail li:last-child canvas", check.picture(chosen.stack), coarse[shot])
+      expect inquiry.record(Answer { question, sign })
+    }
+  }
 }

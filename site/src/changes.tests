@@ -1,8 +1,12 @@
 import test_tabs { css, open_tab }
+import ./page_helpers { color_in, sky }
 
 with test_tabs
 
 const her_fix = "/?layers=lines.shadows.flats.background&picks=start.complete.fringe.spilling.darker.gaps.spilling"
+
+const halo_and_bleed =
+  "/?layers=lines.flats.background&picks=start.complete.fringe_and_bleed.fills_meet"
 
 test "the directions follow the painting program, which is remembered" {
   set_time_limit(120s)
@@ -26,4 +30,61 @@ test "the steps are copied as they're listed" {
     2. Clip the shadows to the flats. Select the layer, and choose Layer › Create Clipping Mask.
 
     """
+}
+
+// This is the cheek's blush in the close-up, and the muzzle in the whole panel.
+const middle = (0.5, 0.47)
+const blush = (0xf4, 0x80, 0x7f)
+const cream = (0xff, 0xdf, 0xae)
+
+// The color at one place in the pictures before and after a change.
+fn around_change(
+  tab: test_tabs.BrowserTab,
+  number: Int,
+  place: (F64, F64),
+) -> List<(Int, Int, Int)> {
+  ["Before", "After"].map(
+    side => color_in(tab, "canvas[aria-label='{side} change {number}']", place)
+  )
+}
+
+test "a change to the edges is shown in close-up, and any other on the whole panel" {
+  set_time_limit(120s)
+  tab = open_tab(her_fix)
+  expect tab.texts(css(".changes h3"))
+    == ["Grow the flats until they run under the lines", "Clip the shadows to the flats"]
+  expect around_change(tab, 1, middle) == [blush, blush]
+  expect around_change(tab, 2, middle) == [cream, cream]
+
+  tab.visit(halo_and_bleed)
+  expect tab.texts(css(".changes h3"))
+    == ["Set the line art to Multiply", "Trim the flats back to the middle of the lines"]
+  expect around_change(tab, 1, middle) == [blush, blush]
+  expect around_change(tab, 2, middle) == [blush, blush]
+
+  // Solid white paper is plain to see on the whole panel.
+  tab.visit("/?layers=lines.flats&order=known&picks=start.lines_on_white.fills_meet")
+  expect tab.texts(css(".changes h3")) == ["Set the line art to Multiply"]
+  expect around_change(tab, 1, middle) == [(255, 255, 255), cream]
+}
+
+test "the close-up shows the fringe before its change, and not after" {
+  set_time_limit(120s)
+  beside_eye = (0.5855, 0.19)
+  fur = (0xee, 0x73, 0x30)
+  tab = open_tab(her_fix)
+  expect around_change(tab, 1, beside_eye) == [sky, fur]
+  tab.visit("/?layers=lines.flats.background&picks=start.complete.fringe.fills_meet")
+  expect around_change(tab, 1, beside_eye) == [(255, 255, 255), fur]
+}
+
+test "each change is listed with its own reason and direction" {
+  set_time_limit(120s)
+  tab = open_tab(halo_and_bleed)
+  expect tab.texts(css(".words p")) == [
+    "Erasing the paper left pale pixels along each line. On Multiply they vanish, and you don’t have to touch the drawing.",
+    "In Clip Studio Paint: Select the layer, and pick the mode from the menu above the list of layers.",
+    "The color reaches past the outline. Ending it under the ink hides its edge.",
+    "In Clip Studio Paint: Select the flats, and go around the outline with a hard eraser. Check that the line art isn’t the selected layer.",
+  ]
 }

@@ -1,4 +1,6 @@
 import test_tabs { BrowserTab, css, open_tab }
+import ./panel { Panel }
+import ./spot { Picture, Spot }
 
 // The spec's colorist, who has pale fringes and shadows that spill.
 pub const her_picks: List<Text> = [
@@ -29,6 +31,47 @@ pub fn color_in(tab: BrowserTab, selector: Str, place: (F64, F64)) -> (Int, Int,
 // Places in the wide shot, and their colors as worked out by hand.
 pub const beside_ear = (0.648, 0.2)
 pub const shaded_tail = (0.72, 0.886)
+pub const shaded_side = (0.5625, 0.79)
 pub const sky = (0xbf, 0xe4, 0xf2)
 pub const shaded_sky = (0x86, 0x8c, 0xd0)
 pub const shaded_fur = (0xa7, 0x47, 0x29)
+
+// A place for each large spot of the panel. It's `margin` pixels inside the spot, so that shrinking
+// the picture doesn't mix in the colors around it.
+pub fn landmarks(panel: Panel, margin: Int) -> Map<Spot, (F64, F64)> {
+  var found = Map<Spot, (F64, F64)>()
+  (width, height) = (panel.width, panel.height())
+  for y in margin..height - margin by 3 {
+    for x in margin..width - margin by 3 {
+      index = panel.pixels[y * width + x]
+      if not found.has(panel.spots[index]) and is_all_around(panel, index, x, y, margin) {
+        found[panel.spots[index]] = (F64(x) / F64(width), F64(y) / F64(height))
+      }
+    }
+  }
+
+  found
+}
+
+fn is_all_around(panel: Panel, index: u16, x: Int, y: Int, margin: Int) -> Bool {
+  for row in y - margin..=y + margin {
+    middle = row * panel.width + x
+    if panel.pixels[middle - margin..=middle + margin].any(pixel => pixel != index) { return false }
+  }
+
+  true
+}
+
+pub fn expect_picture(
+  tab: BrowserTab,
+  selector: Str,
+  picture: Picture,
+  places: Map<Spot, (F64, F64)>,
+) {
+  expect places.size >= 4
+  for spot, place in places {
+    color = picture.color_of(spot)
+    expect (selector, spot, color_in(tab, selector, place))
+      == (selector, spot, (Int(color.red), Int(color.green), Int(color.blue)))
+  }
+}
