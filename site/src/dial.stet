@@ -47,7 +47,37 @@ pub fn Dial.read(self, settings: Settings) -> Setting {
   @options().first_where(option => option.holds_in(settings)) else panic("A dial has no setting.")
 }
 
-pub fn Setting.holds_in(self, settings: Settings) -> Bool { @applied_to(settings) == settings }
+pub fn Setting.holds_in(self, settings: Settings) -> Bool {
+  claim result == @describes(settings)
+
+  @applied_to(settings) == settings
+}
+
+// What each setting means. Other claims rely on `holds_in`, so this checks it by another route.
+spec fn Setting.describes(self, settings: Settings) -> Bool {
+  match self {
+    :lines_clear => settings.paper == :clear
+    :lines_on_white => settings.paper == :white
+    :lines_cut_out => settings.paper == :halo
+    :lines_normal => settings.line_blend == :normal
+    :lines_multiply => settings.line_blend == :multiply
+    :light_screen => settings.highlights.blend == :screen
+    :light_normal => settings.highlights.blend == :normal
+    :light_multiply => settings.highlights.blend == :multiply
+    :light_clipped => settings.highlights.is_clipped
+    :light_unclipped => not settings.highlights.is_clipped
+    :shadows_multiply => settings.shadows.blend == :multiply
+    :shadows_normal => settings.shadows.blend == :normal
+    :shadows_screen => settings.shadows.blend == :screen
+    :shadows_clipped => settings.shadows.is_clipped
+    :shadows_unclipped => not settings.shadows.is_clipped
+    :fills_tucked => settings.edge == :tucked
+    :fills_short => settings.edge == :short
+    :fills_over => settings.edge == :over
+    :flats_normal => settings.flat_blend == :normal
+    :flats_multiply => settings.flat_blend == :multiply
+  }
+}
 
 pub fn Setting.applied_to(self, take settings: Settings) -> Settings {
   role = @dial.role

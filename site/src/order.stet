@@ -18,6 +18,8 @@ pub type Order { pub readonly roles: List<Role> }
   }
 
 pub fn Order.of(roles: [Role]) -> Order? {
+  spec has_repeat = any later in 0..roles.size { roles[..later].has(roles[later]) }
+  claim (result is none) == (has_repeat or not roles.has(:lines) or not roles.has(:flats))
   claim if result is some(order) { order.roles == roles }
 
   if not roles.has(:lines) or not roles.has(:flats) { return none }
@@ -40,12 +42,37 @@ pub fn Order.corrected(self) -> Order {
 
 // Drags `role` to just under the layer `under`, or to the very top if that's none.
 pub fn Order.moved(self, role: Role, under: Role?) -> Order {
+  spec can_move = @has(role) and under != role and (if under is some(above) { @has(above) })
   claim is_permutation(result.roles, @roles)
+  claim if not can_move { result == self }
+  claim if can_move and under is none { result.roles[0] == role }
+  claim if can_move and under is some(above) {
+    any i in 1..result.roles.size { result.roles[i - 1] == above and result.roles[i] == role }
+  }
+
+  // The other layers stay in the order that they were in.
+  claim without(result.roles, role) == without(@roles, role)
 
   from = @roles.find(role) else return self
   var roles = copy @roles
   _ = roles.remove(from)
   to = if under is some(above) { (roles.find(above) else return self) + 1 } else { 0 }
+  spec others = roles
   roles.insert(to, role)
+  proof without_ignores(@roles, others, from, role)
+  proof without_ignores(roles, others, to, role)
   Order { roles }
+}
+
+pub spec fn without(roles: [Role], role: Role) -> [Role] { roles.filter(other => other != role) }
+
+proof fn without_ignores(roles: [Role], others: [Role], at: Int, role: Role) {
+  require 0 <= at < roles.size and roles[at] == role and others == roles[..at] + roles[at + 1..]
+  claim without(roles, role) == without(others, role)
+
+  prove roles == roles[..at] + [role] + roles[at + 1..]
+
+  filter_join(roles[..at] + [role], roles[at + 1..], other => other != role)
+  filter_join(roles[..at], [role], other => other != role)
+  filter_join(roles[..at], roles[at + 1..], other => other != role)
 }

@@ -10,6 +10,26 @@ pub fn changed(stack: Stack, change: Change) -> Stack {
   claim is_permutation(result.order.roles, stack.order.roles)
   claim result.order.has(:lines) and result.settings.paper == stack.settings.paper
 
+  // It does what it says, and nothing else.
+  spec was = stack.settings
+  spec now = result.settings
+  claim result.order
+    == if change is :move(role, under) { stack.order.moved(role, under) } else { stack.order }
+  claim every role: Role {
+    now.blend(role)
+      == if change is :set_blend(target, blend) and target == role and role != :background {
+        blend
+      } else {
+        was.blend(role)
+      }
+  }
+
+  claim every role in [Role.shadows, Role.highlights] {
+    now.is_clipped(role) == (was.is_clipped(role) or change == :clip(role))
+  }
+
+  claim now.edge == if change == :tuck_fills { :tucked } else { was.edge }
+
   var after = copy stack
   match change {
     :move(role, under) => after.order = stack.order.moved(role, under)
@@ -51,6 +71,9 @@ pub fn Repair.changes(self) -> List<Change> { @steps.map(step => step.change) }
 // Adds the change, unless it would make no difference.
 fn Repair.make(edit self, change: Change) {
   claim @start == old @start and @end == changed(old @end, change)
+  claim every step in @steps {
+    (old @steps).has(step) or (step.change == change and step.after == @end)
+  }
 
   after = changed(@end, change)
   if after == @end { return }
@@ -60,6 +83,11 @@ fn Repair.make(edit self, change: Change) {
 
 pub fn repair(stack: Stack) -> Repair {
   claim result.start == stack and result.end == stack.corrected()
+
+  // A layer clips to whatever is below it, so "clip it to the flats" has to wait until they are.
+  claim every step in result.steps {
+    if step.change is :clip(role) { clips_to_flats(step.after, role) }
+  }
 
   goal = stack.corrected().settings
   var plan = shortest_reordering(stack)
@@ -79,11 +107,19 @@ pub fn repair(stack: Stack) -> Repair {
   plan
 }
 
+// In the right order, only the shadows can be between the flats and a layer that's clipped to them.
+spec fn clips_to_flats(stack: Stack, role: Role) -> Bool {
+  stack.order == stack.order.corrected()
+    and (role is :shadows | :highlights and stack.order.has(role))
+    and (stack.settings.shadows.is_clipped or not stack.order.has(:shadows))
+}
+
 // Moving every layer always works, but one or two moves usually do. So this tries each set of
 // layers to move, and keeps the shortest plan that arrives.
 fn shortest_reordering(stack: Stack) -> Repair {
   spec sorted = Stack { ..stack, order: stack.order.corrected() }
   claim result.start == stack and result.end == sorted
+  claim every step in result.steps { step.change is :move(_, _) }
 
   plans = subsets(stack.order.corrected().roles).map(movers => reordering(stack, movers))
   arrived = plans.filter(plan => plan.end.order == stack.order.corrected())
@@ -95,6 +131,7 @@ fn reordering(stack: Stack, movers: [Role]) -> Repair {
   spec moves_all = every role in stack.order.roles { movers.has(role) }
   claim result.start == stack and result.end.settings == stack.settings
   claim if moves_all { result.end.order == stack.order.corrected() }
+  claim every step in result.steps { step.change is :move(_, _) }
 
   goal = stack.order.corrected().roles
   var plan = Repair { start: stack, steps: [], end: stack }

@@ -1,4 +1,4 @@
-import ./helpers { order_from, stack_of, usual }
+import ./helpers { every_layer_set, order_from, permutations, stack_of, usual }
 import ./stack { Effect, Settings }
 
 test "a stack with nothing wrong needs no changes" {
@@ -53,4 +53,10 @@ test "the changes lead to the corrected stack, in the fewest moves" (
 
   moves = changes.count(change => change is :move(_, _))
   expect moves == start.order.roles.size - longest_in_order(start.order.roles)
+}
+
+test "every order of the layers is put right in the fewest moves" {
+  for roles in every_layer_set().flat_map(permutations) {
+    expect repair(stack_of(roles)).steps.size == roles.size - longest_in_order(roles)
+  }
 }

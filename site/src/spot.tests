@@ -1,4 +1,6 @@
-import ./helpers { stack_of, usual }
+import ./description { Description }
+import ./helpers { every_layer_set, order_of, stack_of, usual }
+import ./sample { draw_panel }
 import ./stack { Effect }
 
 const fur = Spot { hue: :fur }
@@ -68,4 +70,34 @@ test "hiding a base hides what's clipped to it" {
 
 test "flats above the lines cover them" {
   expect seen(line, roles: [:flats, :lines]) == Hue.fur.color
+}
+
+// What the artist means to see where there's no ink: the flats with their shade and light on the
+// character, and only the background off it.
+fn as_meant(roles: [Role], spot: Spot) -> Color {
+  behind = if roles.has(:background) { spot.scenery.color } else { white }
+  hue = spot.hue else return behind
+  if spot.is_outside { return behind }
+  var color = hue.color
+  if spot.is_shaded and roles.has(:shadows) {
+    color = color.under(Paint { color: shade }, :multiply)
+  }
+
+  if spot.is_lit and roles.has(:highlights) { color = color.under(Paint { color: light }, :screen) }
+  color
+}
+
+test "every corrected stack has dark lines, no fringe beside them and no spill past them" {
+  set_time_limit(120s)
+  spots = draw_panel(:wide).spots
+  for roles in every_layer_set() {
+    faulty = Description { order: order_of(roles) }.candidates()
+    for stack in Set.of(faulty.map(stack => stack.corrected())) {
+      for spot in spots {
+        color = Picture { stack }.color_of(spot)
+        if spot.ink == 0 { expect color == as_meant(roles, spot) }
+        if spot.ink == 255 { expect color.brightness() <= ink.brightness() }
+      }
+    }
+  }
 }

@@ -66,9 +66,27 @@ pub fn Settings.set_clipped(edit self, role: Role, is_clipped: Bool) {
 
 pub data Stack { order: Order, settings: Settings = Settings {} }
 
+// README.md's words for a corrected stack. It spells them out, so that it doesn't share a slip in
+// the order of Role's cases or in the defaults of Settings.
+pub spec fn Stack.is_right(self) -> Bool {
+  top_down: [Role] = [:lines, :highlights, :shadows, :flats, :background]
+  (shadows, highlights) = (@settings.shadows, @settings.highlights)
+  @order.roles == top_down.filter(role => @order.has(role))
+    and (@settings.paper == :clear or @settings.line_blend == :multiply)
+    and (if @order.has(:highlights) { highlights.blend == :screen and highlights.is_clipped })
+    and (if @order.has(:shadows) { shadows.blend == :multiply and shadows.is_clipped })
+    and @settings.flat_blend == :normal
+    and @settings.edge == :tucked
+}
+
 // The stack as it should be. It keeps the same layers, and the line art as it was drawn: Multiply
 // makes any white on that layer vanish without erasing a thing.
 pub fn Stack.corrected(self) -> Stack {
+  claim result.is_right() and is_permutation(result.order.roles, @order.roles)
+  claim result.settings.paper == @settings.paper
+  claim if @settings.paper == :clear { result.settings.line_blend == @settings.line_blend }
+  claim if @is_right() { result == self }
+
   right = Settings {}
   settings = Settings {
     paper: @settings.paper,
