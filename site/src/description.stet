@@ -1,7 +1,7 @@
 // What someone has said about their layers, and the stacks that could be theirs.
 import ./dial { Dial, Setting }
 import ./order { Order, Role }
-import ./stack { Settings, Stack }
+import ./stack { Effect, Settings, Stack }
 
 const misplaced_layer_rarity = 3
 
@@ -17,6 +17,15 @@ pub fn Description.setting(self, dial: Dial) -> Setting? {
 }
 
 pub fn Description.tell(edit self, dial: Dial, setting: Setting?) {
+  // `fits` goes by `setting`, so this is what ties it to what was said.
+  spec is_for_dial = if setting is some(known) { known.dial == dial }
+  claim if is_for_dial and @order.has(dial.role) { @setting(dial) == setting }
+  claim every other: Dial {
+    if is_for_dial and other != dial { @setting(other) == (old self).setting(other) }
+  }
+
+  claim @order == old @order and @is_order_known == old @is_order_known
+
   @told.retain(other => other.dial != dial)
   if setting is some(known) { @told.push(known) }
 }
@@ -61,14 +70,48 @@ pub spec fn fits(stack: Stack, description: Description) -> Bool {
     }
 }
 
+// Whether the form could describe these settings. It has no Screen for the line art or the flats,
+// and nothing to set on a layer that isn't there.
+pub spec fn can_be_told(settings: Settings, order: Order) -> Bool {
+  settings.line_blend != :screen
+    and settings.flat_blend != :screen
+    and (order.has(:shadows) or settings.shadows == Settings {}.shadows)
+    and (order.has(:highlights) or settings.highlights == Settings {}.highlights)
+}
+
+// Whether `order` is `right` with at most one layer dragged somewhere else.
+spec fn is_one_move_from(order: Order, right: Order) -> Bool {
+  any role: Role {
+    any under: Role? { order == right.moved(role, under) }
+  }
+}
+
+// Whether the page has to reckon with this stack.
+pub spec fn could_be(stack: Stack, description: Description) -> Bool {
+  fits(stack, description)
+    and can_be_told(stack.settings, description.order)
+    and (description.is_order_known or is_one_move_from(stack.order, description.order.corrected()))
+}
+
 // The stacks that fit, with the likeliest first.
 pub fn Description.candidates(self) -> List<Stack> {
   claim every stack in result { fits(stack, self) }
+  claim every stack: Stack {
+    if could_be(stack, self) { result.has(stack) }
+  }
 
   orders = @possible_orders()
   var ranked = List<(Int, Stack)>()
-  for (rarity, settings) in every_mix(@order) {
+  mixes = every_mix(@order)
+  for at, (rarity, settings) in mixes {
     invariant every entry in ranked { fits(entry.1, self) }
+    invariant every mix in mixes[..at] {
+      every order in orders {
+        if @allows(mix.1) {
+          any entry in ranked { entry.1 == Stack { order, settings: mix.1 } }
+        }
+      }
+    }
 
     if not @allows(settings) { continue }
     for i, order in orders {
@@ -78,11 +121,27 @@ pub fn Description.candidates(self) -> List<Stack> {
     }
   }
 
+  prove every stack: Stack {
+    if could_be(stack, self) {
+      orders.has(stack.order) and has_mix(mixes, stack.settings) and @allows(stack.settings)
+    }
+  }
+
+  prove every stack: Stack {
+    if could_be(stack, self) {
+      any entry in ranked { entry.1 == stack }
+    }
+  }
+
   ranked.sort_by(((rarity, _)) => rarity)
   ranked.map(((_, stack)) => stack)
 }
 
 fn Description.allows(self, settings: Settings) -> Bool {
+  claim result == every dial: Dial {
+    if @setting(dial) is some(setting) { setting.holds_in(settings) }
+  }
+
   Dial.all.all(dial => @setting(dial).map(setting => setting.holds_in(settings)) else true)
 }
 
@@ -90,13 +149,26 @@ fn Description.allows(self, settings: Settings) -> Bool {
 fn Description.possible_orders(self) -> List<Order> {
   claim every order in result { is_permutation(order.roles, @order.roles) }
   claim if @is_order_known { result == [@order] }
+  claim every role: Role {
+    every under: Role? {
+      @is_order_known or result.has(@order.corrected().moved(role, under))
+    }
+  }
 
   if @is_order_known { return [@order] }
   right = @order.corrected()
   places: List<Role?> = [none] + right.roles.map(role => some(role))
   var orders: List<Order> = [right]
-  for role in reverse right.roles {
-    for under in places {
+  for at, role in reverse right.roles {
+    invariant every done in right.roles[at..] {
+      every under in places { orders.has(right.moved(done, under)) }
+    }
+
+    spec before = orders
+    for i, under in places {
+      invariant every order in before { orders.has(order) }
+      invariant every done in places[..i] { orders.has(right.moved(role, done)) }
+
       order = right.moved(role, under)
       if not orders.has(order) { orders.push(order) }
     }
@@ -107,13 +179,72 @@ fn Description.possible_orders(self) -> List<Order> {
 
 // Every way to set the dials of these layers, and how rare each way is.
 fn every_mix(order: Order) -> List<(Int, Settings)> {
+  claim every settings: Settings {
+    if can_be_told(settings, order) { has_mix(result, settings) }
+  }
+
   var mixes: List<(Int, Settings)> = [(0, Settings {})]
-  for dial in Dial.all {
+  for at, dial in Dial.all {
+    invariant every settings: Settings {
+      if can_be_told(settings, order) { has_mix(mixes, first_dials(settings, at)) }
+    }
+
     if not order.has(dial.role) { continue }
-    mixes = dial.options().flat_map(option => {
-      mixes.map(((rarity, settings)) => (rarity + option.rarity, option.applied_to(settings)))
-    })
+    spec before = mixes
+    mixes = with_each_option(dial, mixes)
+    prove every settings: Settings {
+      if can_be_told(settings, order) { has_mix(mixes, first_dials(settings, at + 1)) }
+    } by {
+      one_more_dial(settings, dial)
+    }
   }
 
   mixes
+}
+
+fn with_each_option(dial: Dial, mixes: [(Int, Settings)]) -> List<(Int, Settings)> {
+  claim every option: Setting {
+    every mix in mixes {
+      option.dial != dial or has_mix(result, option.applied_to(mix.1))
+    }
+  }
+
+  dial.options().flat_map(option => {
+    mixes.map(((rarity, settings)) => (rarity + option.rarity, option.applied_to(settings)))
+  })
+}
+
+spec fn has_mix(mixes: [(Int, Settings)], settings: Settings) -> Bool {
+  any mix in mixes { mix.1 == settings }
+}
+
+// The first `count` dials as `settings` has them, and the rest as they should be.
+spec fn first_dials(settings: Settings, count: Int) -> Settings {
+  right = Settings {}
+  Settings {
+    paper: (if count > Int(Dial.paper) { settings } else { right }).paper,
+    line_blend: (if count > Int(Dial.line_blend) { settings } else { right }).line_blend,
+    highlights: Effect {
+      blend: (if count > Int(Dial.light_blend) { settings } else { right }).highlights.blend,
+      is_clipped: (if count > Int(Dial.light_clip) {
+        settings
+      } else {
+        right
+      }).highlights.is_clipped,
+    },
+    shadows: Effect {
+      blend: (if count > Int(Dial.shadow_blend) { settings } else { right }).shadows.blend,
+      is_clipped: (if count > Int(Dial.shadow_clip) { settings } else { right }).shadows.is_clipped,
+    },
+    edge: (if count > Int(Dial.edge) { settings } else { right }).edge,
+    flat_blend: (if count > Int(Dial.flat_blend) { settings } else { right }).flat_blend,
+  }
+}
+
+proof fn one_more_dial(settings: Settings, dial: Dial) {
+  claim settings.line_blend == :screen or settings.flat_blend == :screen or any option: Setting {
+    option.dial == dial
+      and option.applied_to(first_dials(settings, Int(dial)))
+        == first_dials(settings, Int(dial) + 1)
+  }
 }

@@ -1,4 +1,4 @@
-import ./helpers { order_of, stack_of, usual }
+import ./helpers { every_layer_set, order_of, permutations, stack_of, usual }
 
 test "with nothing known, every mix is tried in each order with at most one layer misplaced" {
   stacks = Description.usual().candidates()
@@ -52,4 +52,28 @@ test "the line art and the flats can't be taken out" {
 test "some stack fits any description" (roles: List<Role>, told: List<Setting>) {
   order = helpers.order_from(roles)
   expect not Description { order, is_order_known: true, told }.candidates().is_empty()
+}
+
+// Whether the rest are in order once some layer is taken out.
+fn has_at_most_one_misplaced(roles: [Role]) -> Bool {
+  roles.any(
+    out => roles.filter(role => role != out)
+      == Role.all.filter(role => role != out and roles.has(role))
+  )
+}
+
+test "an unknown order is tried in just the ways that have at most one layer out of place" {
+  for roles in every_layer_set() {
+    tried = Description { order: order_of(roles) }.candidates().map(stack => copy stack.order.roles)
+    expect Set.of(tried) == Set.of(permutations(roles).filter(has_at_most_one_misplaced))
+  }
+}
+
+test "the candidates come in order of how rare their mistakes are" {
+  rarities = Description { order: order_of(Role.all) }.candidates().map(stack => {
+    misplaced = if stack.order.roles == Role.all { 0 } else { misplaced_layer_rarity }
+    misplaced + Dial.all.sum(dial => dial.read(stack.settings).rarity)
+  })
+
+  expect rarities == rarities.sorted()
 }
