@@ -1,5 +1,5 @@
 // Narrows the stacks that could be someone's, one answer at a time.
-import ./description { Description, fits }
+import ./description { Description, could_be, fits }
 import ./question { Check, Question, checks_for }
 import ./repair { repair }
 import ./sign { Sign }
@@ -39,9 +39,25 @@ pub type Inquiry {
   claim @was_look_overruled or every answer in @answers {
     every stack in @suspects { answer.agrees_with(stack) }
   }
+  // Only an answer can rule out a candidate, and the page only warns that answers disagree if they
+  // do.
+  claim every stack in @description.candidates() {
+    if agree_with(@answers, stack) { @suspects.has(stack) and not @was_look_overruled }
+  }
+
+pub spec fn agree_with(answers: [Answer], stack: Stack) -> Bool {
+  every answer in answers { answer.agrees_with(stack) }
+}
+
+// If their stack fits what they said and shows what they picked, it's still among the suspects.
+pub proof fn keeps_the_real_stack(inquiry: Inquiry, real: Stack) {
+  require could_be(real, inquiry.description) and agree_with(inquiry.answers, real)
+  claim inquiry.suspects.has(real) and not inquiry.was_look_overruled
+}
 
 pub fn Inquiry.new(take description: Description) -> Inquiry {
   claim result.description == description and result.suspects == description.candidates()
+  claim result.answers.is_empty()
 
   candidates = description.candidates()
   if candidates.is_empty() { panic("Some stack fits every description.") }
@@ -67,6 +83,14 @@ pub fn Inquiry.next_question(self) -> Question? {
   claim if result is some(question) {
     every stack in @suspects { question.offers(question.check.sign_of(stack)) }
   }
+
+  // No choice is a dead end, and neither is "I can't tell".
+  claim if result is some(question) {
+    @takes(Answer { question, sign: none })
+      and every choice in question.choices { @takes(Answer { question, sign: choice.sign }) }
+  }
+
+  claim if result is some(question) { checks_for(@description.order).has(question.check) }
 
   for check in @checks_left() {
     question = @question_about(check) else continue
@@ -99,9 +123,15 @@ fn decides_a_fix(question: Question) -> Bool {
   advice.any(changes => changes != advice[0])
 }
 
+pub spec fn Inquiry.takes(self, answer: Answer) -> Bool {
+  (any stack in @suspects { answer.agrees_with(stack) })
+    or (answer.question.check == hide_the_lines
+      and any stack in @pool { answer.agrees_with(stack) })
+}
+
 // Returns false, and changes nothing, if no stack that's left shows that sign.
 pub fn Inquiry.record(edit self, take answer: Answer) -> Bool {
-  claim @description == old @description
+  claim @description == old @description and result == (old self).takes(answer)
   claim if result { @answers == old @answers + [answer] } else { identical(self, old self) }
 
   // A true answer is always taken, and never rules out the stack that they really have.

@@ -60,12 +60,36 @@ fn read_picks(text: Str) -> List<Sign?>? {
 
 // Gives each pick to its question, and stops at the first that wasn't on offer.
 pub fn replay(take inquiry: Inquiry, picks: [Sign?]) -> Inquiry {
+  spec earlier = old inquiry.answers.size
+  spec taken = result.answers.size - earlier
   claim result.description == old inquiry.description
+  claim 0 <= taken <= picks.size
+  claim every i in 0..taken {
+    is_answer_of(result.answers[earlier + i], picks[i], result.description)
+  }
 
-  for sign in picks {
+  // It doesn't stop at a pick that was on offer.
+  claim if taken < picks.size and result.next_question() is some(question) {
+    picks[taken] is some(sign) and not question.offers(sign)
+  }
+
+  spec first = inquiry
+  for at, sign in picks {
+    invariant inquiry.description == first.description
+    invariant inquiry.answers.size == first.answers.size + at
+    invariant every i in 0..at {
+      is_answer_of(inquiry.answers[first.answers.size + i], picks[i], first.description)
+    }
+
     question = inquiry.next_question() else break
     if not inquiry.record(Answer { question, sign }) { break }
   }
 
   inquiry
+}
+
+// The answer is the pick, and the trail draws it from a candidate.
+spec fn is_answer_of(answer: Answer, pick: Sign?, description: Description) -> Bool {
+  answer.sign == pick
+    and every choice in answer.question.choices { description.candidates().has(choice.stack) }
 }
