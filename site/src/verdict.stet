@@ -2,7 +2,7 @@
 import ./description { fits }
 import ./dial { Dial, Setting }
 import ./inquiry { Inquiry }
-import ./repair { Change, Repair, changed, repair }
+import ./repair { Repair, Step, changed, repair }
 import ./stack { Stack }
 
 // Something that would still need putting right, if their stack is one of the less likely ones.
@@ -17,15 +17,24 @@ pub fn conclude(inquiry: Inquiry) -> Verdict {
   claim result.repair.end == result.repair.start.corrected()
 
   plan = repair(inquiry.diagnosis())
-  Verdict { doubts: doubts_after(plan.changes(), inquiry.suspects), repair: plan }
+  Verdict { doubts: doubts_after(plan.steps, inquiry.suspects), repair: plan }
 }
 
 // The suspects are in order of likelihood, so the doubts are too.
-fn doubts_after(changes: [Change], suspects: [Stack]) -> List<Doubt> {
+fn doubts_after(steps: [Step], suspects: [Stack]) -> List<Doubt> {
   var doubts = List<Doubt>()
   for suspect in suspects {
     var stack = suspect
-    for change in changes { stack = changed(stack, change) }
+    for step in steps {
+      // The step says either to grow the flats or to trim them, and neither mends the other's
+      // fault.
+      if step.change == :tuck_fills and stack.settings.edge != step.before.settings.edge {
+        continue
+      }
+
+      stack = changed(stack, step.change)
+    }
+
     for doubt in faults_of(stack) {
       if not doubts.has(doubt) { doubts.push(doubt) }
     }

@@ -48,3 +48,12 @@ test "whatever was wrong, the repaired picture shows no sign of trouble" (
       == (:contained, :lighter)
   }
 }
+
+test "growing the flats isn't counted on to mend flats that may run over" {
+  description = Description { order: order_of([:lines, :flats, :background]) }
+  inquiry = replay(Inquiry(description), [some(:on_white), none, none, none])
+  expect inquiry.next_question() is none
+  expect inquiry.diagnosis().settings.edge == :short
+  expect inquiry.suspects.any(stack => stack.settings.edge == :over)
+  expect conclude(inquiry).doubts.has(:setting(:fills_tucked))
+}
