@@ -44,6 +44,8 @@ pub fn Dial.options(self) -> List<Setting> { Setting.all.filter(setting => setti
 
 // How the dial is set in `settings`.
 pub fn Dial.read(self, settings: Settings) -> Setting {
+  claim result.dial == self and result.holds_in(settings)
+
   @options().first_where(option => option.holds_in(settings)) else panic("A dial has no setting.")
 }
 

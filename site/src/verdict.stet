@@ -1,6 +1,7 @@
 // What the page concludes: the repair, and whatever the answers left open.
 import ./description { fits }
 import ./dial { Dial, Setting }
+import ./following { after_doubts, after_steps, doubts_put_right, is_mended, needs }
 import ./inquiry { Inquiry }
 import ./repair { Repair, Step, changed, repair }
 import ./stack { Stack }
@@ -16,16 +17,44 @@ pub fn conclude(inquiry: Inquiry) -> Verdict {
     and fits(result.repair.start, inquiry.description)
   claim result.repair.end == result.repair.start.corrected()
 
+  // Whichever of the suspects is theirs, the changes and then the doubts put it right. It keeps its
+  // layers, and its line art as it was drawn.
+  claim every suspect in inquiry.suspects {
+    is_mended(suspect, after_doubts(after_steps(suspect, result.repair.steps), result.doubts))
+  }
+
+  // No doubt is listed for nothing.
+  claim every doubt in result.doubts {
+    any suspect in inquiry.suspects { needs(after_steps(suspect, result.repair.steps), doubt) }
+  }
+
   plan = repair(inquiry.diagnosis())
-  Verdict { doubts: doubts_after(plan.steps, inquiry.suspects), repair: plan }
+  doubts = doubts_after(plan.steps, inquiry.suspects)
+  prove every suspect in inquiry.suspects {
+    is_mended(suspect, after_doubts(after_steps(suspect, plan.steps), doubts))
+  } by {
+    doubts_put_right(after_steps(suspect, plan.steps), doubts)
+  }
+
+  Verdict { doubts, repair: plan }
 }
 
 // The suspects are in order of likelihood, so the doubts are too.
 fn doubts_after(steps: [Step], suspects: [Stack]) -> List<Doubt> {
+  claim every doubt: Doubt {
+    result.has(doubt) == any suspect in suspects { needs(after_steps(suspect, steps), doubt) }
+  }
+
   var doubts = List<Doubt>()
-  for suspect in suspects {
+  for at, suspect in suspects {
+    invariant every doubt: Doubt {
+      doubts.has(doubt) == any seen in suspects[..at] { needs(after_steps(seen, steps), doubt) }
+    }
+
     var stack = suspect
-    for step in steps {
+    for i, step in steps {
+      invariant stack == after_steps(suspect, steps[..i])
+
       // The step says either to grow the flats or to trim them, and neither mends the other's
       // fault.
       if step.change == :tuck_fills and stack.settings.edge != step.before.settings.edge {
@@ -35,7 +64,13 @@ fn doubts_after(steps: [Step], suspects: [Stack]) -> List<Doubt> {
       stack = changed(stack, step.change)
     }
 
-    for doubt in faults_of(stack) {
+    spec before = doubts
+    faults = faults_of(stack)
+    for i, doubt in faults {
+      invariant every other: Doubt {
+        doubts.has(other) == (before.has(other) or faults[..i].has(other))
+      }
+
       if not doubts.has(doubt) { doubts.push(doubt) }
     }
   }
@@ -44,9 +79,16 @@ fn doubts_after(steps: [Step], suspects: [Stack]) -> List<Doubt> {
 }
 
 fn faults_of(stack: Stack) -> List<Doubt> {
+  claim every doubt: Doubt { result.has(doubt) == needs(stack, doubt) }
+
   goal = stack.corrected()
   var faults: List<Doubt> = if stack.order == goal.order { [] } else { [:order] }
-  for dial in Dial.all {
+  for at, dial in Dial.all {
+    invariant faults.has(:order) == needs(stack, :order)
+    invariant every setting: Setting {
+      faults.has(:setting(setting)) == (Int(setting.dial) < at and needs(stack, :setting(setting)))
+    }
+
     setting = dial.read(goal.settings)
     if not setting.holds_in(stack.settings) { faults.push(:setting(setting)) }
   }

@@ -1,0 +1,108 @@
+// What becomes of a stack when someone follows the page's advice. The page runs none of this: it's
+// what the claims in verdict.stet are measured against.
+import ./repair { Step, changed }
+import ./stack { Stack }
+import ./verdict { Doubt }
+
+pub spec fn is_mended(before: Stack, after: Stack) -> Bool {
+  after.is_right() and has_same_art(before, after)
+}
+
+spec fn has_same_art(before: Stack, after: Stack) -> Bool {
+  is_permutation(after.order.roles, before.order.roles)
+    and after.settings.paper == before.settings.paper
+}
+
+// What someone with this stack has once they've done as each step's words say.
+pub spec fn after_steps(stack: Stack, steps: [Step]) -> Stack {
+  claim has_same_art(stack, result)
+
+  step = steps.last() else return stack
+  so_far = after_steps(stack, steps[..steps.size - 1])
+  match (step.change, step.before.settings.edge, so_far.settings.edge) {
+    (:tuck_fills, :short, :short) | (:tuck_fills, :over, :over) => changed(so_far, :tuck_fills)
+    (:tuck_fills, _, _) => so_far
+    else => changed(so_far, step.change)
+  }
+}
+
+// The same, for each line of "If it still looks wrong".
+pub spec fn after_doubts(stack: Stack, doubts: [Doubt]) -> Stack {
+  doubt = doubts.last() else return stack
+  after_doubt(after_doubts(stack, doubts[..doubts.size - 1]), doubt)
+}
+
+spec fn after_doubt(stack: Stack, doubt: Doubt) -> Stack {
+  match doubt {
+    :order => Stack { ..stack, order: stack.order.corrected() }
+    :setting(:lines_multiply) if stack.settings.paper == :clear => stack
+    :setting(setting) => Stack { ..stack, settings: setting.applied_to(stack.settings) }
+  }
+}
+
+// Whether the doubt asks for something that a right stack has.
+spec fn is_remedy(doubt: Doubt) -> Bool {
+  doubt is :order | :setting(
+    :lines_multiply | :light_screen | :light_clipped | :shadows_multiply | :shadows_clipped
+      | :fills_tucked | :flats_normal
+  )
+}
+
+// Whether doing as the doubt says would mend a fault of this stack.
+pub spec fn needs(stack: Stack, doubt: Doubt) -> Bool {
+  is_remedy(doubt) and match doubt {
+    :order => stack.order != stack.order.corrected()
+    :setting(:lines_multiply) if stack.settings.paper == :clear => false
+    :setting(setting) => stack.order.has(setting.dial.role) and not setting.holds_in(stack.settings)
+  }
+}
+
+pub proof fn doubts_put_right(stack: Stack, doubts: [Doubt]) {
+  require every doubt in doubts { is_remedy(doubt) }
+  require every doubt: Doubt {
+    if needs(stack, doubt) { doubts.has(doubt) }
+  }
+
+  claim is_mended(stack, after_doubts(stack, doubts))
+
+  remedies_never_undo_each_other(stack, doubts)
+  needing_nothing_is_right(after_doubts(stack, doubts))
+}
+
+proof fn remedies_never_undo_each_other(stack: Stack, doubts: [Doubt]) {
+  require every doubt in doubts { is_remedy(doubt) }
+
+  spec after = after_doubts(stack, doubts)
+  claim has_same_art(stack, after)
+  claim every doubt: Doubt {
+    needs(after, doubt) == (needs(stack, doubt) and not doubts.has(doubt))
+  }
+
+  if doubts.last() is some(last) {
+    earlier = doubts[..doubts.size - 1]
+    remedies_never_undo_each_other(stack, earlier)
+    a_remedy_meets_one_need(after_doubts(stack, earlier), last)
+  }
+}
+
+proof fn a_remedy_meets_one_need(stack: Stack, remedy: Doubt) {
+  require is_remedy(remedy)
+
+  spec after = after_doubt(stack, remedy)
+  claim has_same_art(stack, after)
+  claim every doubt: Doubt {
+    needs(after, doubt) == (needs(stack, doubt) and doubt != remedy)
+  }
+}
+
+proof fn needing_nothing_is_right(stack: Stack) {
+  require every doubt: Doubt { not needs(stack, doubt) }
+  claim stack.is_right()
+
+  prove not needs(stack, :order) and not needs(stack, :setting(:lines_multiply))
+  prove not needs(stack, :setting(:light_screen)) and not needs(stack, :setting(:light_clipped))
+  prove not needs(stack, :setting(:shadows_multiply))
+    and not needs(stack, :setting(:shadows_clipped))
+  prove not needs(stack, :setting(:fills_tucked)) and not needs(stack, :setting(:flats_normal))
+  prove stack == stack.corrected()
+}
