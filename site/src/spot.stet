@@ -89,3 +89,9 @@ pub fn Picture.color_of(self, spot: Spot) -> Color {
 
   canvas.under(base, base_blend)
 }
+
+// The claims about a repair say that it keeps `paper`. This is why that keeps the drawing.
+pub proof fn line_art_depends_only_on_paper(spot: Spot, before: Settings, after: Settings) {
+  require before.paper == after.paper
+  claim spot.paint(:lines, before) == spot.paint(:lines, after)
+}
