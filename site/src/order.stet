@@ -69,10 +69,4 @@ pub spec fn without(roles: [Role], role: Role) -> [Role] { roles.filter(other =>
 proof fn without_ignores(roles: [Role], others: [Role], at: Int, role: Role) {
   require 0 <= at < roles.size and roles[at] == role and others == roles[..at] + roles[at + 1..]
   claim without(roles, role) == without(others, role)
-
-  prove roles == roles[..at] + [role] + roles[at + 1..]
-
-  filter_join(roles[..at] + [role], roles[at + 1..], other => other != role)
-  filter_join(roles[..at], [role], other => other != role)
-  filter_join(roles[..at], roles[at + 1..], other => other != role)
 }

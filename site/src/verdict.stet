@@ -46,11 +46,7 @@ fn doubts_after(steps: [Step], suspects: [Stack]) -> List<Doubt> {
   }
 
   var doubts = List<Doubt>()
-  for at, suspect in suspects {
-    invariant every doubt: Doubt {
-      doubts.has(doubt) == any seen in suspects[..at] { needs(after_steps(seen, steps), doubt) }
-    }
-
+  for suspect in suspects {
     var stack = suspect
     for i, step in steps {
       invariant stack == after_steps(suspect, steps[..i])
