@@ -1,5 +1,6 @@
 import ./description { Description }
-import ./helpers { order_from, order_of, usual }
+import ./helpers { order_from, order_of, stack_of, usual }
+import ./inquiry { Answer }
 import ./order { Role }
 import ./sign { Sign, Topic }
 import ./spot { Picture }
@@ -56,4 +57,26 @@ test "growing the flats isn't counted on to mend flats that may run over" {
   expect inquiry.diagnosis().settings.edge == :short
   expect inquiry.suspects.any(stack => stack.settings.edge == :over)
   expect conclude(inquiry).doubts.has(:setting(:fills_tucked))
+}
+
+// Picks the look that `real` has at each question, or "I can't tell" if it isn't on offer.
+fn answered_truly(description: Description, real: Stack) -> Inquiry {
+  var inquiry = Inquiry(description)
+  while inquiry.next_question() is some(question) {
+    look = question.check.sign_of(real)
+    expect inquiry.record(Answer {
+      question,
+      sign: if question.offers(look) { look } else { none },
+    })
+  }
+
+  inquiry
+}
+
+test "with no order given, two layers out of place are both found and moved" {
+  real = stack_of([:background, :shadows, :flats, :lines])
+  verdict = conclude(answered_truly(Description.usual(), real))
+  var stack = copy real
+  for change in verdict.repair.changes() { stack = changed(stack, change) }
+  expect stack == stack_of(usual)
 }
