@@ -79,18 +79,9 @@ pub spec fn can_be_told(settings: Settings, order: Order) -> Bool {
     and (order.has(:highlights) or settings.highlights == Settings {}.highlights)
 }
 
-// Whether `order` is `right` with at most one layer dragged somewhere else.
-spec fn is_one_move_from(order: Order, right: Order) -> Bool {
-  any role: Role {
-    any under: Role? { order == right.moved(role, under) }
-  }
-}
-
 // Whether the page has to reckon with this stack.
 pub spec fn could_be(stack: Stack, description: Description) -> Bool {
-  fits(stack, description)
-    and can_be_told(stack.settings, description.order)
-    and (description.is_order_known or is_one_move_from(stack.order, description.order.corrected()))
+  fits(stack, description) and can_be_told(stack.settings, description.order)
 }
 
 // The stacks that fit, with the likeliest first.
