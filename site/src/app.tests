@@ -35,8 +35,8 @@ test "with every layer and no answers at all, everything is left in doubt" {
     tab.click("I can’t tell")
   }
 
-  // There are 6 mixes for each of four layers, and 1 + 4 × 4 orders.
-  expect tab.texts(css(".tally")) == ["22,032 of 22,032 possible stacks still fit"]
+  // There are 6 mixes for each of four layers, and 5 × 4 × 3 × 2 orders.
+  expect tab.texts(css(".tally")) == ["155,520 of 155,520 possible stacks still fit"]
 
   // That's the order, and each dial but the paper.
   expect tab.count(css(".doubts li")) == 8

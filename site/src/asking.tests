@@ -114,13 +114,13 @@ test "a character on white is only called a fault if there's a background to los
 
 test "the banner names the layer that the pictures hide" {
   set_time_limit(120s)
-  tab = after_picking(["The character is gone"])
+  tab = after_picking(["The character is gone", "They hardly show, or not at all"])
   expect tab.texts(css(".hide-first b")) == ["In your own file, hide just the background."]
   expect tab.texts(css(".hide-first .eye")) == ["Background"]
   expect color_in(tab, ".choices li:first-child canvas", beside_ear) == (255, 255, 255)
 
   tab.visit(
-    "/?layers=lines.highlights.shadows.flats.background&picks=start.lines_buried.clean.spilling.darker.unseen.fills_meet"
+    "/?layers=lines.highlights.shadows.flats.background&picks=start.lines_buried.clean.spilling.darker.unseen.fills_meet.unseen.unseen"
   )
   expect tab.texts(css(".hide-first b")) == ["In your own file, hide just the flats."]
   expect tab.texts(css(".hide-first .eye")) == ["Flats"]
@@ -161,8 +161,8 @@ test "every choice, and every answer in the trail, is drawn from its own stack" 
 
   runs: List<List<Sign>> = [
     [:complete, :fringe, :spilling, :darker, :spilling, :lighter, :gaps],
-    [:scenery_only, :on_white, :clean, :contained],
-    [:lines_buried, :clean, :spilling, :darker, :unseen, :fills_meet, :darker],
+    [:scenery_only, :unseen, :unseen, :on_white, :clean, :contained],
+    [:lines_buried, :clean, :spilling, :darker, :unseen, :fills_meet, :unseen, :unseen, :darker],
   ]
 
   for picks in runs {

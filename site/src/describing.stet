@@ -91,7 +91,7 @@ view OrderChoice() {
       if session.description.is_order_known {
         "We’ll take your word for it, with the top layer first."
       } else {
-        "Drag them to match yours, or we’ll try each one out of place."
+        "Drag them to match yours, or we’ll try every order."
       }
     </small>
   </div>

@@ -1,6 +1,7 @@
 // What someone has said about their layers, and the stacks that could be theirs.
 import ./dial { Dial, Setting }
 import ./order { Order, Role }
+import ./repair { repair }
 import ./stack { Effect, Settings, Stack }
 
 const misplaced_layer_rarity = 3
@@ -92,6 +93,7 @@ pub fn Description.candidates(self) -> List<Stack> {
   }
 
   orders = @possible_orders()
+  moves = orders.map(order => repair(Stack { order }).steps.size)
   var ranked = List<(Int, Stack)>()
   mixes = every_mix(@order)
   for at, (rarity, settings) in mixes {
@@ -106,9 +108,7 @@ pub fn Description.candidates(self) -> List<Stack> {
 
     if not @allows(settings) { continue }
     for i, order in orders {
-      ranked.push(
-        (rarity + if i == 0 { 0 } else { misplaced_layer_rarity }, Stack { order, settings })
-      )
+      ranked.push((rarity + misplaced_layer_rarity * moves[i], Stack { order, settings }))
     }
   }
 
@@ -136,36 +136,15 @@ fn Description.allows(self, settings: Settings) -> Bool {
   Dial.all.all(dial => @setting(dial).map(setting => setting.holds_in(settings)) else true)
 }
 
-// If the order isn't known, these are the right one and then each with one layer out of place.
+// The right order comes first, unless they've given theirs.
 fn Description.possible_orders(self) -> List<Order> {
   claim every order in result { is_permutation(order.roles, @order.roles) }
   claim if @is_order_known { result == [@order] }
-  claim every role: Role {
-    every under: Role? {
-      @is_order_known or result.has(@order.corrected().moved(role, under))
-    }
+  claim every order: Order {
+    if not @is_order_known and is_permutation(order.roles, @order.roles) { result.has(order) }
   }
 
-  if @is_order_known { return [@order] }
-  right = @order.corrected()
-  places: List<Role?> = [none] + right.roles.map(role => some(role))
-  var orders: List<Order> = [right]
-  for at, role in reverse right.roles {
-    invariant every done in right.roles[at..] {
-      every under in places { orders.has(right.moved(done, under)) }
-    }
-
-    spec before = orders
-    for i, under in places {
-      invariant every order in before { orders.has(order) }
-      invariant every done in places[..i] { orders.has(right.moved(role, done)) }
-
-      order = right.moved(role, under)
-      if not orders.has(order) { orders.push(order) }
-    }
-  }
-
-  orders
+  if @is_order_known { [@order] } else { @order.corrected().rearrangements() }
 }
 
 // Every way to set the dials of these layers, and how rare each way is.

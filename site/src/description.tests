@@ -1,10 +1,10 @@
-import ./helpers { every_layer_set, order_of, permutations, stack_of, usual }
+import ./helpers { every_layer_set, longest_in_order, order_of, permutations, stack_of, usual }
 
-test "with nothing known, every mix is tried in each order with at most one layer misplaced" {
+test "with nothing known, every mix is tried in every order" {
   stacks = Description.usual().candidates()
 
-  // There are 3 × 2 for the lines, the shadows and the flats, and 1 + 3 × 3 orders.
-  expect stacks.size == 216 * 10
+  // There are 3 × 2 for the lines, the shadows and the flats, and 4 × 3 × 2 orders.
+  expect stacks.size == 216 * 24
   expect Set.of(stacks).size == stacks.size
   expect stacks[0] == stack_of(usual)
 }
@@ -54,25 +54,17 @@ test "some stack fits any description" (roles: List<Role>, told: List<Setting>) 
   expect not Description { order, is_order_known: true, told }.candidates().is_empty()
 }
 
-// Whether the rest are in order once some layer is taken out.
-fn has_at_most_one_misplaced(roles: [Role]) -> Bool {
-  roles.any(
-    out => roles.filter(role => role != out)
-      == Role.all.filter(role => role != out and roles.has(role))
-  )
-}
-
-test "an unknown order is tried in just the ways that have at most one layer out of place" {
+test "an unknown order is tried in every way" {
   for roles in every_layer_set() {
     tried = Description { order: order_of(roles) }.candidates().map(stack => copy stack.order.roles)
-    expect Set.of(tried) == Set.of(permutations(roles).filter(has_at_most_one_misplaced))
+    expect Set.of(tried) == Set.of(permutations(roles))
   }
 }
 
 test "the candidates come in order of how rare their mistakes are" {
   rarities = Description { order: order_of(Role.all) }.candidates().map(stack => {
-    misplaced = if stack.order.roles == Role.all { 0 } else { misplaced_layer_rarity }
-    misplaced + Dial.all.sum(dial => dial.read(stack.settings).rarity)
+    misplaced = Role.all.size - longest_in_order(stack.order.roles)
+    misplaced * misplaced_layer_rarity + Dial.all.sum(dial => dial.read(stack.settings).rarity)
   })
 
   expect rarities == rarities.sorted()

@@ -33,3 +33,18 @@ pub fn permutations(roles: [Role]) -> List<List<Role>> {
   if roles.is_empty() { return [[]] }
   roles.flat_map(top => permutations(roles.filter(role => role != top)).map(rest => [top] + rest))
 }
+
+// The longest run of layers, not always neighbors, that are already in the right order.
+pub fn longest_in_order(roles: [Role]) -> Int {
+  var ending_at = List<Int>()
+  for i, role in roles {
+    var best = 1
+    for j in 0..i {
+      if Int(roles[j]) < Int(role) { best = max(best, ending_at[j] + 1) }
+    }
+
+    ending_at.push(best)
+  }
+
+  ending_at.max() else 0
+}

@@ -59,7 +59,7 @@ test "gaps under the lines overrule edges that looked clean" {
 }
 
 test "hiding a background that covers everything lets the questions go on" {
-  question = after([:scenery_only]).next_question() else panic("It gave up.")
+  question = after([:scenery_only, :unseen]).next_question() else panic("It gave up.")
   expect question.check == Check { topic: :whole, hidden: :background }
 }
 
@@ -67,13 +67,13 @@ test "an answer that no stack shows is refused" {
   var inquiry = after([])
   question = inquiry.next_question() else panic("There's a first question.")
   expect not inquiry.record(Answer { question, sign: :gaps })
-  expect inquiry.answers.is_empty() and inquiry.suspects.size == 2160
+  expect inquiry.answers.is_empty() and inquiry.suspects.size == 5184
 }
 
 test "someone who can't tell is asked about each topic just once" {
   inquiry = after([none, none, none, none, none])
   expect inquiry.next_question() is none
-  expect inquiry.suspects.size == 2160
+  expect inquiry.suspects.size == 5184
 }
 
 test "true answers keep the real stack among the suspects" (

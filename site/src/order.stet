@@ -40,6 +40,55 @@ pub fn Order.corrected(self) -> Order {
   Order { roles: (copy @roles).sorted_by(role => Int(role)) }
 }
 
+// Every order that the same layers could be in.
+pub fn Order.rearrangements(self) -> List<Order> {
+  claim every order in result { is_permutation(order.roles, @roles) }
+  claim every order: Order {
+    if is_permutation(order.roles, @roles) { result.has(order) }
+  }
+
+  var lists: List<List<Role>> = [[]]
+  for depth in 0..@roles.size {
+    invariant every order: Order {
+      if is_permutation(order.roles, @roles) { lists.has(order.roles[..depth]) }
+    }
+
+    spec before = lists
+    lists = with_one_more(lists, @roles)
+    prove every order: Order {
+      if is_permutation(order.roles, @roles) { lists.has(order.roles[..depth + 1]) }
+    } by {
+      prove if is_permutation(order.roles, @roles) {
+        @roles.has(order.roles[depth])
+          and order.roles[..depth + 1] == order.roles[..depth] + [order.roles[depth]]
+      }
+    }
+  }
+
+  right = @corrected()
+  orders = lists.filter_map(roles => Order.of(roles))
+  prove every order: Order {
+    if is_permutation(order.roles, @roles) { orders.has(order) and order.corrected() == right }
+  } by {
+    prove if is_permutation(order.roles, @roles) {
+      order.roles[..@roles.size] == order.roles and lists.has(order.roles)
+    }
+
+    prove Order.of(order.roles) == order
+    prove if is_permutation(order.roles, @roles) { order.corrected() == right }
+  }
+
+  orders.filter(order => order.corrected() == right)
+}
+
+fn with_one_more(lists: [List<Role>], roles: [Role]) -> List<List<Role>> {
+  claim every list in lists {
+    every role in roles { result.has(list + [role]) }
+  }
+
+  lists.flat_map(list => roles.map(role => list + [role]))
+}
+
 // Drags `role` to just under the layer `under`, or to the very top if that's none.
 pub fn Order.moved(self, role: Role, under: Role?) -> Order {
   spec can_move = @has(role) and under != role and (if under is some(above) { @has(above) })

@@ -1,4 +1,4 @@
-import ./helpers { every_layer_set, order_from, permutations, stack_of, usual }
+import ./helpers { every_layer_set, longest_in_order, order_from, permutations, stack_of, usual }
 import ./stack { Effect, Settings }
 
 test "a stack with nothing wrong needs no changes" {
@@ -23,21 +23,6 @@ test "a white halo is multiplied away, and not erased" {
   plan = repair(stack_of(usual, settings: Settings { paper: :halo }))
   expect plan.changes() == [:set_blend(:lines, :multiply)]
   expect plan.end.settings.paper == :halo
-}
-
-// The longest run of layers, not always neighbors, that are already in the right order.
-fn longest_in_order(roles: [Role]) -> Int {
-  var ending_at = List<Int>()
-  for i, role in roles {
-    var best = 1
-    for j in 0..i {
-      if Int(roles[j]) < Int(role) { best = max(best, ending_at[j] + 1) }
-    }
-
-    ending_at.push(best)
-  }
-
-  ending_at.max() else 0
 }
 
 test "the changes lead to the corrected stack, in the fewest moves" (
