@@ -21,7 +21,12 @@ pub live has_started = @visit.picks is not none
 // This is apart from `inquiry` so that the candidates are only worked out once.
 live opening = Inquiry(@description)
 pub live candidate_count = @opening.suspects.size
-pub live inquiry = replay(@opening, @visit.picks else [])
+
+// Replaying every pick can take seconds with five layers, so a new pick carries on from here.
+var before_pick: Inquiry? = none
+live resumed = if @before_pick is some(earlier) { @visit.resume(earlier) } else { none }
+
+pub live inquiry = @resumed else replay(@opening, @visit.picks else [])
 pub live question = @inquiry.next_question()
 pub live verdict = conclude(@inquiry)
 
@@ -56,7 +61,11 @@ pub fn start_over() {
 
 pub fn edit_layers() { router.push(address_of(Visit { description: @description })) }
 
-pub fn pick(sign: Sign?) { go_to(@picks + [sign]) }
+pub fn pick(sign: Sign?) {
+  signs = @picks + [sign]
+  @before_pick = @inquiry
+  go_to(signs)
+}
 
 // Goes back to the question at this position, and forgets the answers from there on.
 pub fn reopen(position: Size) { go_to(@picks[..position]) }

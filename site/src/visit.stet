@@ -87,6 +87,16 @@ pub fn replay(take inquiry: Inquiry, picks: [Sign?]) -> Inquiry {
   inquiry
 }
 
+// Replays just the picks that `earlier` hasn't had. It's none unless the visit began as that did.
+pub fn Visit.resume(self, earlier: Inquiry) -> Inquiry? {
+  claim if result is some(inquiry) { inquiry.description == @description }
+
+  picks = try @picks
+  taken = earlier.answers.map(answer => answer.sign)
+  if earlier.description != @description or not picks.starts_with(taken) { return none }
+  replay(earlier, picks[taken.size..])
+}
+
 // The answer is the pick, and the trail draws it from a candidate.
 spec fn is_answer_of(answer: Answer, pick: Sign?, description: Description) -> Bool {
   answer.sign == pick

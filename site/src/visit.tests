@@ -54,3 +54,29 @@ test "a replay stops at a pick that wasn't on offer, or when the questions run o
   expect replay(fresh, [:complete, :gaps, :contained]).answers.size == 1
   expect replay(fresh, List<Sign?>.filled(9, none)).answers.size == 5
 }
+
+// Every run of picks that the questions take, finished or not.
+fn runs_from(inquiry: Inquiry) -> List<Inquiry> {
+  question = inquiry.next_question() else return [inquiry]
+  signs: List<Sign?> = [none] + question.choices.map(choice => some(choice.sign))
+  [inquiry] + signs.flat_map(sign => runs_from(replay(inquiry, [sign])))
+}
+
+fn visit_of(inquiry: Inquiry) -> Visit {
+  Visit { description: inquiry.description, picks: inquiry.answers.map(answer => answer.sign) }
+}
+
+test "carrying on from any earlier screen is the same as starting afresh" {
+  runs = [true, false].flat_map(is_order_known => {
+    runs_from(Inquiry(Description { order: order_of([:lines, :flats]), is_order_known }))
+  })
+
+  for earlier in runs {
+    for later in runs {
+      if visit_of(later).resume(earlier) is some(resumed) { expect resumed == later }
+    }
+
+    expect visit_of(earlier).resume(Inquiry(earlier.description)) == earlier
+    expect visit_of(earlier).resume(earlier) == earlier
+  }
+}
