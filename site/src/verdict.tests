@@ -80,3 +80,9 @@ test "with no order given, two layers out of place are both found and moved" {
   for change in verdict.repair.changes() { stack = changed(stack, change) }
   expect stack == stack_of(usual)
 }
+
+test "a scan that's under the flats isn't moved over them and left on Normal" {
+  real = stack_of([:flats, :lines, :background], settings: Settings { paper: :white })
+  inquiry = answered_truly(Description { order: real.order, is_order_known: true }, real)
+  expect conclude(inquiry).repair.changes() == [:move(:lines, none), :set_blend(:lines, :multiply)]
+}
