@@ -1,6 +1,8 @@
+import ./advice { instruction }
 import ./dial { Setting }
-import ./helpers { order_from, order_of, stack_of, usual }
+import ./helpers { every_layer_set, order_from, order_of, permutations, stack_of, usual }
 import ./order { Role }
+import ./sign { Topic }
 import ./stack { Effect, Settings }
 
 fn after(signs: [Sign?], description: Description = Description.usual()) -> Inquiry {
@@ -94,19 +96,50 @@ test "true answers keep the real stack among the suspects" (
   expect inquiry.suspects.has(real) and not inquiry.was_look_overruled
 }
 
-// Follows every choice, and returns how many ways there are to reach the end.
-fn count_endings(inquiry: Inquiry) -> Int {
-  question = inquiry.next_question() else return 1
-  question.choices.sum(choice => {
+// Follows every choice, and returns each way to reach the end.
+fn endings(inquiry: Inquiry) -> List<Inquiry> {
+  question = inquiry.next_question() else return [inquiry]
+  question.choices.flat_map(choice => {
     var next = inquiry
     if not next.record(Answer { question, sign: choice.sign }) {
       panic("An offered choice was refused.")
     }
 
-    count_endings(next)
+    endings(next)
   })
 }
 
 test "every choice that's offered is taken, and leads to an end" {
-  expect count_endings(after([])) > 100
+  expect endings(after([])).size > 100
+}
+
+fn advice_for(stack: Stack) -> List<Text> { repair(stack).steps.map(instruction) }
+
+// Something that she could look at with a layer hidden, whose answer would change the advice. This
+// tries every layer, and doesn't go by `checks_for`. It leaves out the edges, which she can't judge
+// without the lines, and which the page may have overruled.
+fn telling_check(inquiry: Inquiry) -> Check? {
+  for hidden in inquiry.description.order.roles {
+    for topic in Topic.all {
+      if topic is :edges | :seams { continue }
+      question = Question.about(Check { topic, hidden }, inquiry.suspects) else continue
+      if Set.of(question.choices.map(choice => advice_for(choice.stack))).size > 1 {
+        return question.check
+      }
+    }
+  }
+
+  none
+}
+
+test "the questions don't stop while hiding some layer would change the advice" {
+  set_time_limit(300s)
+  for roles in every_layer_set().filter(roles => roles.size < Role.all.size) {
+    descriptions = [Description { order: order_of(roles) }]
+      + permutations(roles)
+        .map(order => Description { order: order_of(order), is_order_known: true })
+    for ending in descriptions.flat_map(description => endings(Inquiry(description))) {
+      expect (ending.diagnosis(), telling_check(ending)) == (ending.diagnosis(), none)
+    }
+  }
 }
