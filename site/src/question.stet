@@ -22,7 +22,7 @@ pub fn checks_for(order: Order) -> List<Check> {
     (none, [Topic.whole, Topic.edges] + shadows + lights),
     (:lines, [Topic.seams, Topic.whole] + shadows + lights),
     (:background, [Topic.whole, Topic.edges] + shadows + lights),
-    (:flats, shadows + lights),
+    (:flats, shadows + lights + [Topic.whole]),
     (:shadows, lights),
   ]
 
