@@ -4,7 +4,7 @@ import ./inquiry { Answer }
 import ./order { Role }
 import ./sign { Sign, Topic }
 import ./spot { Picture }
-import ./stack { Settings }
+import ./stack { Effect, Settings }
 import ./visit { replay }
 
 const hers: List<Sign?> = [:complete, :fringe, :spilling, :darker, :gaps, :spilling]
@@ -85,4 +85,18 @@ test "a scan that's under the flats isn't moved over them and left on Normal" {
   real = stack_of([:flats, :lines, :background], settings: Settings { paper: :white })
   inquiry = answered_truly(Description { order: real.order, is_order_known: true }, real)
   expect conclude(inquiry).repair.changes() == [:move(:lines, none), :set_blend(:lines, :multiply)]
+}
+
+test "a question that wasn't worth asking at first is asked once a later answer makes it matter" {
+  settings = Settings {
+    paper: :halo,
+    flat_blend: :multiply,
+    highlights: Effect { blend: :multiply, is_clipped: false },
+  }
+
+  real = stack_of([:flats, :lines, :highlights, :shadows, :background], settings: settings)
+  verdict = conclude(answered_truly(Description { order: order_of(Role.all) }, real))
+  var stack = copy real
+  for change in verdict.repair.changes() { stack = changed(stack, change) }
+  expect stack.order.roles == Role.all
 }
