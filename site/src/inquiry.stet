@@ -1,6 +1,6 @@
 // Narrows the stacks that could be someone's, one answer at a time.
 import ./description { Description, could_be, fits }
-import ./question { Check, Question, checks_for }
+import ./question { Check, Question, checks_for, is_first_with_its_look }
 import ./repair { repair }
 import ./sign { Sign }
 import ./stack { Stack }
@@ -92,7 +92,15 @@ pub fn Inquiry.next_question(self) -> Question? {
 
   claim if result is some(question) { checks_for(@description.order).has(question.check) }
 
-  for check in @checks_left() {
+  // It doesn't stop while an answer that it could still ask for would change the advice.
+  claim if result is none {
+    every check in checks_for(@description.order) { @is_closed(check) or @is_moot(check) }
+  }
+
+  checks = @checks_left()
+  for at, check in checks {
+    invariant every passed in checks[..at] { @is_moot(passed) }
+
     question = @question_about(check) else continue
     if check.hidden is none or check == hide_the_lines or decides_a_fix(question) {
       return question
@@ -102,6 +110,23 @@ pub fn Inquiry.next_question(self) -> Question? {
   none
 }
 
+// Whether the check has been answered, or they couldn't tell about its topic.
+spec fn Inquiry.is_closed(self, check: Check) -> Bool {
+  any answer in @answers {
+    answer.question.check == check
+      or (answer.sign is none and answer.question.check.topic == check.topic)
+  }
+}
+
+// Whether the likeliest stack would need the same changes, whichever look they picked.
+spec fn Inquiry.is_moot(self, check: Check) -> Bool {
+  every at, stack in @suspects {
+    if is_first_with_its_look(check, @suspects, at) {
+      repair(stack).changes() == repair(@suspects[0]).changes()
+    }
+  }
+}
+
 fn Inquiry.question_about(self, check: Check) -> Question? {
   if check == hide_the_lines { return Question.about(check, @suspects + @pool) }
   Question.about(check, @suspects)
@@ -109,6 +134,10 @@ fn Inquiry.question_about(self, check: Check) -> Question? {
 
 // Someone who couldn't tell about a topic isn't asked about it again.
 fn Inquiry.checks_left(self) -> List<Check> {
+  claim every check: Check {
+    result.has(check) == (checks_for(@description.order).has(check) and not @is_closed(check))
+  }
+
   checks = checks_for(@description.order)
   latest = checks.find_last_where(check => @answers.any(answer => answer.question.check == check))
   start = latest.map(at => at + 1) else 0
@@ -119,6 +148,10 @@ fn Inquiry.checks_left(self) -> List<Check> {
 
 // Hiding a layer is a trip to another program, so it has to make a difference to the advice.
 fn decides_a_fix(question: Question) -> Bool {
+  claim result or every a in question.choices {
+    every b in question.choices { repair(a.stack).changes() == repair(b.stack).changes() }
+  }
+
   advice = question.choices.map(choice => repair(choice.stack).changes())
   advice.any(changes => changes != advice[0])
 }

@@ -57,6 +57,14 @@ pub fn Question.about(check: Check, stacks: [Stack]) -> Question? {
     every stack in stacks { question.offers(check.sign_of(stack)) }
   }
 
+  claim if result is some(question) {
+    every at, stack in stacks {
+      if is_first_with_its_look(check, stacks, at) {
+        any choice in question.choices { choice.stack == stack }
+      }
+    }
+  }
+
   claim if result is none {
     every a in stacks {
       every b in stacks { check.sign_of(a) == check.sign_of(b) }
@@ -77,6 +85,16 @@ pub fn Question.about(check: Check, stacks: [Stack]) -> Question? {
       any choice in choices { choice.sign == check.sign_of(seen) }
     }
 
+    invariant every choice in choices {
+      any i in 0..at { choice.sign == check.sign_of(stacks[i]) }
+    }
+
+    invariant every i in 0..at {
+      if is_first_with_its_look(check, stacks, i) {
+        any choice in choices { choice.stack == stacks[i] }
+      }
+    }
+
     sign = check.sign_of(stack)
     if not choices.any(choice => choice.sign == sign) { choices.push(Choice { sign, stack }) }
   }
@@ -84,6 +102,10 @@ pub fn Question.about(check: Check, stacks: [Stack]) -> Question? {
   if choices.size < 2 { return none }
   choices.sort_by(choice => Int(choice.sign))
   Question { check, choices }
+}
+
+pub spec fn is_first_with_its_look(check: Check, stacks: [Stack], at: Int) -> Bool {
+  every earlier in 0..at { check.sign_of(stacks[earlier]) != check.sign_of(stacks[at]) }
 }
 
 pub fn Question.offers(self, sign: Sign) -> Bool { @choices.any(choice => choice.sign == sign) }
