@@ -132,18 +132,25 @@ fn Inquiry.question_about(self, check: Check) -> Question? {
   Question.about(check, @suspects)
 }
 
-// Someone who couldn't tell about a topic isn't asked about it again.
+// Someone who couldn't tell about a topic isn't asked about it again. The checks that were passed
+// over come last, since a later answer can make one of them matter.
 fn Inquiry.checks_left(self) -> List<Check> {
   claim every check: Check {
     result.has(check) == (checks_for(@description.order).has(check) and not @is_closed(check))
   }
 
   checks = checks_for(@description.order)
-  latest = checks.find_last_where(check => @answers.any(answer => answer.question.check == check))
-  start = latest.map(at => at + 1) else 0
-  checks[start..].filter(check => {
-    not @answers.any(answer => answer.sign is none and answer.question.check.topic == check.topic)
+  start = checks.find_last_where(check => @has_asked(check)) else 0
+  (checks[start..] + checks[..start]).filter(check => {
+    not @has_asked(check)
+      and not @answers.any(
+        answer => answer.sign is none and answer.question.check.topic == check.topic
+      )
   })
+}
+
+fn Inquiry.has_asked(self, check: Check) -> Bool {
+  @answers.any(answer => answer.question.check == check)
 }
 
 // Hiding a layer is a trip to another program, so it has to make a difference to the advice.
