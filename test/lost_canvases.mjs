@@ -9,7 +9,10 @@ import { tmpdir } from "node:os";
 import { join } from "node:path";
 
 const screens = {
+  "the form": "",
   "the first question": "?layers=lines.flats.background&picks=start",
+  "a later question": "?layers=lines.flats.background&picks=start.complete.fringe",
+  "the fix": "?layers=lines.flats.background&picks=start.complete.fringe.gaps",
 };
 
 // This runs in the page. It returns how many canvases there are, and those that didn't come back.
