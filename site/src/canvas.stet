@@ -18,7 +18,7 @@ pub view PictureCanvas(picture: Picture, label: Str, shot: Shot = :wide, width: 
     height={width * 3 / 4}
     role="img"
     aria-label={label}
-    on.mount={show(element, render(picture, shot), shot)}
+    on.mount={await keep_showing(element, shot, () => render(picture, shot))}
   ></canvas>
 }
 
@@ -30,7 +30,7 @@ pub view LayerCanvas(role: Role, settings: Settings, width: Int = 144) {
     width={width}
     height={width * 3 / 4}
     aria-hidden="true"
-    on.mount={show(element, @small.render_layer(role, settings), :small)}
+    on.mount={await keep_showing(element, :small, () => @small.render_layer(role, settings))}
   ></canvas>
 }
 
@@ -39,6 +39,14 @@ fn render(picture: Picture, shot: Shot) -> List<u8> {
     :wide => @wide.render(picture)
     :close_up => @close_up.render(picture)
     :small => @small.render(picture)
+  }
+}
+
+// A browser may wipe a canvas, as when it's short of memory, and leaves the page to paint it again.
+fn keep_showing(canvas: HTMLCanvasElement, shot: Shot, bytes: fn() -> List<u8>) {
+  loop {
+    show(canvas, bytes(), shot)
+    _ = await canvas.next_contextrestored()
   }
 }
 
