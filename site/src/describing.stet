@@ -169,7 +169,9 @@ view Preview() {
         width={480}
         label="The sample panel, stacked as you’ve described"
       />
-      <figcaption>"Our sample, stacked as you’ve said, if all else is right."</figcaption>
+      <figcaption>
+        "Our sample, stacked as you’ve said, with the usual settings for the rest."
+      </figcaption>
     </figure>
   </aside>
 }

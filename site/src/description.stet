@@ -52,7 +52,7 @@ pub fn Description.forget_order(edit self) {
   (@order, @is_order_known) = (@order.corrected(), false)
 }
 
-// The stack that they'd have if everything that they aren't sure of were right.
+// Their stack, with the usual setting wherever they aren't sure.
 pub fn Description.assumed(self) -> Stack {
   var settings = Settings {}
   for dial in Dial.all {
