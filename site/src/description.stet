@@ -96,25 +96,32 @@ pub fn Description.candidates(self) -> List<Stack> {
   moves = orders.map(order => repair(Stack { order }).steps.size)
   var ranked = List<(Int, Stack)>()
   mixes = every_mix(@order)
-  for at, (rarity, settings) in mixes {
+  for at, settings in mixes {
     invariant every entry in ranked { fits(entry.1, self) }
     invariant every mix in mixes[..at] {
       every order in orders {
-        if @allows(mix.1) {
-          any entry in ranked { entry.1 == Stack { order, settings: mix.1 } }
+        if @allows(mix) {
+          any entry in ranked { entry.1 == Stack { order, settings: mix } }
         }
       }
     }
 
     if not @allows(settings) { continue }
+    rarity = rarity_of(settings)
+    spec before = ranked
     for i, order in orders {
+      invariant every entry in before { ranked.has(entry) }
+      invariant every done in orders[..i] {
+        any entry in ranked { entry.1 == Stack { order: done, settings } }
+      }
+
       ranked.push((rarity + misplaced_layer_rarity * moves[i], Stack { order, settings }))
     }
   }
 
   prove every stack: Stack {
     if could_be(stack, self) {
-      orders.has(stack.order) and has_mix(mixes, stack.settings) and @allows(stack.settings)
+      orders.has(stack.order) and mixes.has(stack.settings) and @allows(stack.settings)
     }
   }
 
@@ -147,23 +154,29 @@ fn Description.possible_orders(self) -> List<Order> {
   if @is_order_known { [@order] } else { @order.corrected().rearrangements() }
 }
 
-// Every way to set the dials of these layers, and how rare each way is.
-fn every_mix(order: Order) -> List<(Int, Settings)> {
+fn rarity_of(settings: Settings) -> Int {
+  claim 0 <= result <= 100
+
+  Setting.all.sum(setting => if setting.holds_in(settings) { setting.rarity } else { 0 })
+}
+
+// Every way to set the dials of these layers.
+fn every_mix(order: Order) -> List<Settings> {
   claim every settings: Settings {
-    if can_be_told(settings, order) { has_mix(result, settings) }
+    if can_be_told(settings, order) { result.has(settings) }
   }
 
-  var mixes: List<(Int, Settings)> = [(0, Settings {})]
+  var mixes: List<Settings> = [Settings {}]
   for at, dial in Dial.all {
     invariant every settings: Settings {
-      if can_be_told(settings, order) { has_mix(mixes, first_dials(settings, at)) }
+      if can_be_told(settings, order) { mixes.has(first_dials(settings, at)) }
     }
 
     if not order.has(dial.role) { continue }
     spec before = mixes
     mixes = with_each_option(dial, mixes)
     prove every settings: Settings {
-      if can_be_told(settings, order) { has_mix(mixes, first_dials(settings, at + 1)) }
+      if can_be_told(settings, order) { mixes.has(first_dials(settings, at + 1)) }
     } by {
       one_more_dial(settings, dial)
     }
@@ -172,20 +185,12 @@ fn every_mix(order: Order) -> List<(Int, Settings)> {
   mixes
 }
 
-fn with_each_option(dial: Dial, mixes: [(Int, Settings)]) -> List<(Int, Settings)> {
+fn with_each_option(dial: Dial, mixes: [Settings]) -> List<Settings> {
   claim every option: Setting {
-    every mix in mixes {
-      option.dial != dial or has_mix(result, option.applied_to(mix.1))
-    }
+    every mix in mixes { option.dial != dial or result.has(option.applied_to(mix)) }
   }
 
-  dial.options().flat_map(option => {
-    mixes.map(((rarity, settings)) => (rarity + option.rarity, option.applied_to(settings)))
-  })
-}
-
-spec fn has_mix(mixes: [(Int, Settings)], settings: Settings) -> Bool {
-  any mix in mixes { mix.1 == settings }
+  dial.options().flat_map(option => mixes.map(settings => option.applied_to(settings)))
 }
 
 // The first `count` dials as `settings` has them, and the rest as they should be.
