@@ -121,10 +121,13 @@ spec fn Inquiry.is_closed(self, check: Check) -> Bool {
 // Whether the likeliest stack would need the same changes, whichever look they picked.
 spec fn Inquiry.is_moot(self, check: Check) -> Bool {
   every at, stack in @suspects {
-    if is_first_with_its_look(check, @suspects, at) {
-      repair(stack).changes() == repair(@suspects[0]).changes()
-    }
+    if is_first_with_its_look(check, @suspects, at) { need_the_same(stack, @suspects[0]) }
   }
+}
+
+// Growing the flats and trimming them are one Change, so the edges have to match too.
+spec fn need_the_same(a: Stack, b: Stack) -> Bool {
+  repair(a).changes() == repair(b).changes() and a.settings.edge == b.settings.edge
 }
 
 fn Inquiry.question_about(self, check: Check) -> Question? {
@@ -156,11 +159,12 @@ fn Inquiry.has_asked(self, check: Check) -> Bool {
 // Hiding a layer is a trip to another program, so it has to make a difference to the advice.
 fn decides_a_fix(question: Question) -> Bool {
   claim result or every a in question.choices {
-    every b in question.choices { repair(a.stack).changes() == repair(b.stack).changes() }
+    every b in question.choices { need_the_same(a.stack, b.stack) }
   }
 
-  advice = question.choices.map(choice => repair(choice.stack).changes())
-  advice.any(changes => changes != advice[0])
+  advice =
+    question.choices.map(choice => (repair(choice.stack).changes(), choice.stack.settings.edge))
+  advice.any(other => other != advice[0])
 }
 
 pub spec fn Inquiry.takes(self, answer: Answer) -> Bool {
