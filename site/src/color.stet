@@ -19,6 +19,10 @@ pub fn Color.brightness(self) -> Int { Int(@red) + Int(@green) + Int(@blue) }
 
 // The color that results from laying `paint` on this one.
 pub fn Color.under(self, paint: Paint, blend: Blend) -> Color {
+  claim if paint.alpha == 0 { result == self }
+  claim if paint.alpha == 255 and blend == :normal { result == paint.color }
+  claim if paint.color == white and blend == :multiply { result == self }
+
   if paint.alpha == 0 { return self }
   Color {
     red: blend_channel(@red, paint.color.red, paint.alpha, blend),
@@ -30,6 +34,8 @@ pub fn Color.under(self, paint: Paint, blend: Blend) -> Color {
 fn blend_channel(below: u8, above: u8, alpha: u8, blend: Blend) -> u8 {
   claim if blend == :multiply { result <= below }
   claim if blend == :screen { result >= below }
+  claim if blend == :normal and alpha == 255 { result == above }
+  claim if blend == :multiply and above == 255 { result == below }
 
   blended = match blend {
     :normal => above

@@ -95,3 +95,28 @@ pub proof fn line_art_depends_only_on_paper(spot: Spot, before: Settings, after:
   require before.paper == after.paper
   claim spot.paint(:lines, before) == spot.paint(:lines, after)
 }
+
+// Away from the ink, a right stack has no spill off the character and no fringe on it.
+pub proof fn a_right_stack_looks_right(stack: Stack, spot: Spot) {
+  require stack.is_right() and stack.settings.line_blend != :screen and spot.ink == 0
+
+  spec color = Picture { stack }.color_of(spot)
+  spec behind = if stack.order.has(:background) { spot.scenery.color } else { white }
+  claim if spot.hue is none or spot.is_outside { color == behind }
+  claim if spot.hue is some(hue)
+      and not spot.is_outside
+      and not spot.is_shaded
+      and not spot.is_lit {
+    color == hue.color
+  }
+
+  spec roles = stack.order.roles
+  prove roles == [:lines, :flats]
+    or roles == [:lines, :flats, :background]
+    or roles == [:lines, :shadows, :flats]
+    or roles == [:lines, :shadows, :flats, :background]
+    or roles == [:lines, :highlights, :flats]
+    or roles == [:lines, :highlights, :flats, :background]
+    or roles == [:lines, :highlights, :shadows, :flats]
+    or roles == [:lines, :highlights, :shadows, :flats, :background]
+}
