@@ -47,13 +47,13 @@ pub fn Order.rearrangements(self) -> List<Order> {
     if is_permutation(order.roles, @roles) { result.has(order) }
   }
 
+  // This makes every list of the right length, and keeps those that have each layer once.
   var lists: List<List<Role>> = [[]]
   for depth in 0..@roles.size {
     invariant every order: Order {
       if is_permutation(order.roles, @roles) { lists.has(order.roles[..depth]) }
     }
 
-    spec before = lists
     lists = with_one_more(lists, @roles)
     prove every order: Order {
       if is_permutation(order.roles, @roles) { lists.has(order.roles[..depth + 1]) }
