@@ -87,3 +87,26 @@ test "each row of a stack shows its own layer" {
   expect color_in(tab, "[aria-label='Corrected stack'] li:first-child canvas", corner)
     == (255, 255, 255)
 }
+
+const buried_lines: List<Text> = ["The lines are thin or gone", "The color meets the line cleanly"]
+
+test "line art that may be a scan is set to Multiply once it's over the flats" {
+  set_time_limit(120s)
+  tab = after_picking(buried_lines, form: "/?layers=flats.lines&order=known")
+  expect heading(tab) == "2 changes should fix it"
+  expect changes(tab) == ["Move the line art to the top", "Set the line art to Multiply"]
+  expect in_stack(tab, "Your stack", "li:last-child .tags > *")
+    == ["Out of place", "Transparent", "Normal"]
+  expect in_stack(tab, "Corrected stack", "li:first-child .tags > *")
+    == ["Moved", "Transparent", "Multiply"]
+  expect tab.texts(css(".tally")) == ["6 of 36 possible stacks still fit"]
+  expect tab.count(css(".doubts")) == 0
+}
+
+test "line art that she says is transparent is only moved" {
+  set_time_limit(120s)
+  tab = after_picking(buried_lines, form: "/?layers=flats.lines&order=known&told=lines_clear")
+  expect changes(tab) == ["Move the line art to the top"]
+  expect in_stack(tab, "Corrected stack", "li:first-child .tags > *")
+    == ["Moved", "Transparent", "Normal"]
+}

@@ -12,8 +12,9 @@ pub const her_picks: List<Text> = [
   "They spill past the character",
 ]
 
-pub fn after_picking(picks: [Text]) -> BrowserTab {
-  tab = open_tab("/")
+// `form` is the address of the form, as she has filled it in.
+pub fn after_picking(picks: [Text], form: Str = "/") -> BrowserTab {
+  tab = open_tab(form)
   tab.click("Show me the pictures")
   for pick in picks { tab.click(css("button[aria-label='{pick}']")) }
   tab
