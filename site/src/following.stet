@@ -26,7 +26,15 @@ pub spec fn after_steps(stack: Stack, steps: [Step]) -> Stack {
   }
 }
 
-// The same, for each line of "If it still looks wrong".
+// Whether white paper has come up from under the flats, and is left on Normal to hide them.
+pub spec fn is_whited_out(before: Stack, after: Stack) -> Bool {
+  after.settings.paper == :white
+    and after.settings.line_blend == :normal
+    and before.order.is_above(:flats, :lines)
+    and after.order.is_above(:lines, :flats)
+}
+
+// The same as `after_steps`, for each line of "If it still looks wrong".
 pub spec fn after_doubts(stack: Stack, doubts: [Doubt]) -> Stack {
   doubt = doubts.last() else return stack
   after_doubt(after_doubts(stack, doubts[..doubts.size - 1]), doubt)

@@ -32,6 +32,14 @@ pub fn Order.of(roles: [Role]) -> Order? {
 
 pub fn Order.has(self, role: Role) -> Bool { @roles.has(role) }
 
+// It's false if either layer is missing.
+pub fn Order.is_above(self, upper: Role, lower: Role) -> Bool {
+  claim result == any at, role in @roles { role == lower and @roles[..at].has(upper) }
+
+  at = @roles.find(lower) else return false
+  @roles[..at].has(upper)
+}
+
 // The same layers, in the order that they belong in.
 pub fn Order.corrected(self) -> Order {
   claim is_permutation(result.roles, @roles)

@@ -1,7 +1,7 @@
 // What the page concludes: the repair, and whatever the answers left open.
 import ./description { fits }
 import ./dial { Dial, Setting }
-import ./following { after_doubts, after_steps, doubts_put_right, is_mended, needs }
+import ./following { after_doubts, after_steps, doubts_put_right, is_mended, is_whited_out, needs }
 import ./inquiry { Inquiry }
 import ./repair { Repair, Step, changed, repair }
 import ./stack { Stack }
@@ -21,6 +21,11 @@ pub fn conclude(inquiry: Inquiry) -> Verdict {
   // layers, and its line art as it was drawn.
   claim every suspect in inquiry.suspects {
     is_mended(suspect, after_doubts(after_steps(suspect, result.repair.steps), result.doubts))
+  }
+
+  // The changes alone never white out their colors, unless the repair starts on Multiply.
+  claim result.repair.start.settings.line_blend == :multiply or every suspect in inquiry.suspects {
+    not is_whited_out(suspect, after_steps(suspect, result.repair.steps))
   }
 
   // No doubt is listed for nothing.
