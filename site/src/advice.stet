@@ -37,8 +37,9 @@ table why_move(role: Role) -> Str {
 }
 
 table why_multiply_lines(paper: Paper) -> Str {
-  :halo => "Erasing the paper left pale pixels along each line. On Multiply they vanish, and you don’t have to touch the drawing."
-  else  => "The white of the paper is solid paint, which hides what’s under it. On Multiply, white turns clear and the ink stays."
+  :clear => "This is in case your line art is on white paper, which would now hide your colors. If it’s transparent, Multiply is harmless."
+  :halo  => "Erasing the paper left pale pixels along each line. On Multiply they vanish, and you don’t have to touch the drawing."
+  :white => "The white of the paper is solid paint, which hides what’s under it. On Multiply, white turns clear and the ink stays."
 }
 
 table why_blend(role: Role, was: Blend) -> Str {

@@ -95,6 +95,10 @@ test "line art that may be a scan is set to Multiply once it's over the flats" {
   tab = after_picking(buried_lines, form: "/?layers=flats.lines&order=known")
   expect heading(tab) == "2 changes should fix it"
   expect changes(tab) == ["Move the line art to the top", "Set the line art to Multiply"]
+  expect tab.texts(css(".changes h3 + p")) == [
+    "Whatever is above the ink can paint over it, or get clipped to it.",
+    "This is in case your line art is on white paper, which would now hide your colors. If it’s transparent, Multiply is harmless.",
+  ]
   expect in_stack(tab, "Your stack", "li:last-child .tags > *")
     == ["Out of place", "Transparent", "Normal"]
   expect in_stack(tab, "Corrected stack", "li:first-child .tags > *")

@@ -1,6 +1,6 @@
 // What becomes of a stack when someone follows the page's advice. The page runs none of this: it's
 // what the claims in verdict.stet are measured against.
-import ./repair { Step, changed }
+import ./repair { Repair, Step, changed }
 import ./stack { Stack }
 import ./verdict { Doubt }
 
@@ -32,6 +32,18 @@ pub spec fn is_whited_out(before: Stack, after: Stack) -> Bool {
     and after.settings.line_blend == :normal
     and before.order.is_above(:flats, :lines)
     and after.order.is_above(:lines, :flats)
+}
+
+// If its first `count` steps change the line art's mode, they leave any stack with that mode.
+pub proof fn line_blend_carries_over(plan: Repair, count: Size, stack: Stack) {
+  require count <= plan.steps.size
+
+  spec blend =
+    (if count == 0 { plan.start } else { plan.steps[count - 1].after }).settings.line_blend
+  claim blend == plan.start.settings.line_blend
+    or blend == after_steps(stack, plan.steps[..count]).settings.line_blend
+
+  if count > 0 { line_blend_carries_over(plan, count - 1, stack) }
 }
 
 // The same as `after_steps`, for each line of "If it still looks wrong".

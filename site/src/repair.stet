@@ -81,8 +81,15 @@ fn Repair.make(edit self, change: Change) {
   @end = after
 }
 
-pub fn repair(stack: Stack) -> Repair {
-  claim result.start == stack and result.end == stack.corrected()
+// With `in_case_of_paper`, even transparent line art is set to Multiply.
+pub fn repair(stack: Stack, in_case_of_paper: Bool = false) -> Repair {
+  claim result.start == stack
+  claim result.end
+    == if in_case_of_paper {
+      changed(stack.corrected(), :set_blend(:lines, :multiply))
+    } else {
+      stack.corrected()
+    }
 
   // A layer clips to whatever is below it, so "clip it to the flats" has to wait until they are.
   claim every step in result.steps {
@@ -91,16 +98,20 @@ pub fn repair(stack: Stack) -> Repair {
 
   goal = stack.corrected().settings
   var plan = shortest_reordering(stack)
-  plan.make(:set_blend(:lines, goal.line_blend))
+  plan.make(:set_blend(:lines, if in_case_of_paper { :multiply } else { goal.line_blend }))
   plan.make(:set_blend(:flats, goal.flat_blend))
   plan.make(:tuck_fills)
+  prove every step in plan.steps { step.change is not :clip(_) }
+  prove plan.end.order == stack.order.corrected() and plan.end.order == plan.end.order.corrected()
   if stack.order.has(:shadows) {
     plan.make(:clip(:shadows))
+    prove clips_to_flats(plan.end, :shadows)
     plan.make(:set_blend(:shadows, goal.shadows.blend))
   }
 
   if stack.order.has(:highlights) {
     plan.make(:clip(:highlights))
+    prove clips_to_flats(plan.end, :highlights)
     plan.make(:set_blend(:highlights, goal.highlights.blend))
   }
 

@@ -45,3 +45,17 @@ test "every order of the layers is put right in the fewest moves" {
     expect repair(stack_of(roles)).steps.size == roles.size - longest_in_order(roles)
   }
 }
+
+test "in case of paper, Multiply goes straight after the moves, and the other changes are the same" (
+  roles: List<Role>,
+  settings: Settings,
+) {
+  stack = Stack { order: order_from(roles), settings }
+  multiply = Change.set_blend(:lines, :multiply)
+  var expected = repair(stack).changes().filter(change => change != multiply)
+  if settings.line_blend != :multiply {
+    expected.insert(expected.count(change => change is :move(_, _)), multiply)
+  }
+
+  expect repair(stack, in_case_of_paper: true).changes() == expected
+}

@@ -1,7 +1,10 @@
 // What the page concludes: the repair, and whatever the answers left open.
 import ./description { fits }
 import ./dial { Dial, Setting }
-import ./following { after_doubts, after_steps, doubts_put_right, is_mended, is_whited_out, needs }
+import ./following {
+  after_doubts, after_steps, doubts_put_right, is_mended, is_whited_out, line_blend_carries_over,
+  needs,
+}
 import ./inquiry { Inquiry }
 import ./repair { Repair, Step, changed, repair }
 import ./stack { Stack }
@@ -12,10 +15,22 @@ pub type Doubt = order | setting(Setting)
 pub data Verdict { repair: Repair, doubts: List<Doubt> }
 
 pub fn conclude(inquiry: Inquiry) -> Verdict {
-  // The repair starts from a stack that fits all that they said, and ends on its correction.
+  // The repair starts from a stack that fits all that they said, and ends on a right one.
   claim result.repair.start == inquiry.diagnosis()
     and fits(result.repair.start, inquiry.description)
-  claim result.repair.end == result.repair.start.corrected()
+  claim result.repair.end.is_right()
+
+  // It's that stack's own repair, with Multiply added just if the moves could white out a suspect.
+  spec usual = repair(inquiry.diagnosis())
+  spec is_risky = any suspect in inquiry.suspects {
+    is_whited_out(suspect, after_steps(suspect, usual.steps))
+  }
+
+  claim if is_risky {
+    result.repair.end == changed(usual.end, :set_blend(:lines, :multiply))
+  } else {
+    result.repair == usual
+  }
 
   // Whichever of the suspects is theirs, the changes and then the doubts put it right. It keeps its
   // layers, and its line art as it was drawn.
@@ -33,7 +48,18 @@ pub fn conclude(inquiry: Inquiry) -> Verdict {
     any suspect in inquiry.suspects { needs(after_steps(suspect, result.repair.steps), doubt) }
   }
 
-  plan = repair(inquiry.diagnosis())
+  var plan = repair(inquiry.diagnosis())
+  if inquiry.suspects.any(suspect => would_white_out(plan.steps, suspect)) {
+    plan = repair(inquiry.diagnosis(), in_case_of_paper: true)
+    prove plan.end.settings.line_blend == :multiply and plan.steps[..plan.steps.size] == plan.steps
+    prove every suspect in inquiry.suspects {
+      plan.start.settings.line_blend == :multiply
+        or after_steps(suspect, plan.steps).settings.line_blend == :multiply
+    } by {
+      line_blend_carries_over(plan, plan.steps.size, suspect)
+    }
+  }
+
   doubts = doubts_after(plan.steps, inquiry.suspects)
   prove every suspect in inquiry.suspects {
     is_mended(suspect, after_doubts(after_steps(suspect, plan.steps), doubts))
@@ -44,6 +70,29 @@ pub fn conclude(inquiry: Inquiry) -> Verdict {
   Verdict { doubts, repair: plan }
 }
 
+fn would_white_out(steps: [Step], suspect: Stack) -> Bool {
+  claim result == is_whited_out(suspect, after_steps(suspect, steps))
+
+  if suspect.settings.paper != :white or suspect.order.is_above(:lines, :flats) { return false }
+  after = follow(steps, suspect)
+  after.settings.line_blend == :normal and after.order.is_above(:lines, :flats)
+}
+
+fn follow(steps: [Step], suspect: Stack) -> Stack {
+  claim result == after_steps(suspect, steps)
+
+  var stack = suspect
+  for i, step in steps {
+    invariant stack == after_steps(suspect, steps[..i])
+
+    // The step says either to grow the flats or to trim them, and neither mends the other's fault.
+    if step.change == :tuck_fills and stack.settings.edge != step.before.settings.edge { continue }
+    stack = changed(stack, step.change)
+  }
+
+  stack
+}
+
 // The suspects are in order of likelihood, so the doubts are too.
 fn doubts_after(steps: [Step], suspects: [Stack]) -> List<Doubt> {
   claim every doubt: Doubt {
@@ -52,21 +101,8 @@ fn doubts_after(steps: [Step], suspects: [Stack]) -> List<Doubt> {
 
   var doubts = List<Doubt>()
   for suspect in suspects {
-    var stack = suspect
-    for i, step in steps {
-      invariant stack == after_steps(suspect, steps[..i])
-
-      // The step says either to grow the flats or to trim them, and neither mends the other's
-      // fault.
-      if step.change == :tuck_fills and stack.settings.edge != step.before.settings.edge {
-        continue
-      }
-
-      stack = changed(stack, step.change)
-    }
-
     spec before = doubts
-    faults = faults_of(stack)
+    faults = faults_of(follow(steps, suspect))
     for i, doubt in faults {
       invariant every other: Doubt {
         doubts.has(other) == (before.has(other) or faults[..i].has(other))

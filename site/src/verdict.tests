@@ -1,4 +1,5 @@
 import ./description { Description }
+import ./dial { Setting }
 import ./helpers { order_from, order_of, stack_of, usual }
 import ./inquiry { Answer }
 import ./order { Role }
@@ -22,12 +23,44 @@ test "nothing is in doubt once the order and the paper are known" {
   expect verdict.doubts == []
 }
 
-test "with no answers, only what was told is repaired" {
+test "with no answers, only what was told is repaired, with Multiply in case of paper" {
   description = Description { order: order_of([:flats, :lines]), is_order_known: true }
   verdict = conclude(Inquiry(description))
-  expect verdict.repair.changes() == [:move(:lines, none)]
-  expect verdict.doubts
-    == [:setting(:fills_tucked), :setting(:lines_multiply), :setting(:flats_normal)]
+  expect verdict.repair.changes() == [:move(:lines, none), :set_blend(:lines, :multiply)]
+  expect verdict.doubts == [:setting(:fills_tucked), :setting(:flats_normal)]
+}
+
+// The verdict on an order that she gave, before any answer.
+fn verdict_on(roles: [Role], told: List<Setting>) -> Verdict {
+  conclude(Inquiry(Description { order: order_of(roles), is_order_known: true, told }))
+}
+
+test "Multiply comes straight after the moves, even if it's the flats that go under the paper" {
+  expect verdict_on([:flats, :lines, :shadows], [:shadows_unclipped]).repair.changes()
+    == [:move(:flats, :shadows), :set_blend(:lines, :multiply), :clip(:shadows)]
+}
+
+test "no step is added for a halo, or for paper that was over the flats already" {
+  expect verdict_on([:shadows, :lines, :flats], []).repair.changes() == [:move(:lines, none)]
+
+  // The background shows through, which rules out paper but not a halo.
+  real = stack_of([:flats, :lines, :background])
+  inquiry =
+    answered_truly(Description { order: real.order, is_order_known: true }, real, skipped: :edges)
+  expect inquiry.suspects.has(Stack { ..real, settings: Settings { paper: :halo } })
+  expect conclude(inquiry).repair.changes() == [:move(:lines, none)]
+  expect conclude(inquiry).doubts.has(:setting(:lines_multiply))
+}
+
+test "if the likeliest line art is on Multiply already, paper is left to the doubts" {
+  description = Description { order: order_of([:lines, :shadows, :flats]) }
+  inquiry = replay(Inquiry(description), [none, none, none, :darker, :gaps, :unseen])
+  verdict = conclude(inquiry)
+  expect inquiry.next_question() is none
+  expect verdict.repair.start.settings.line_blend == :multiply
+  expect inquiry.suspects.any(suspect => would_white_out(verdict.repair.steps, suspect))
+  expect verdict.repair == repair(inquiry.diagnosis())
+  expect verdict.doubts.has(:setting(:lines_multiply))
 }
 
 // This looks only at the picture, so it doesn't share a mistake in `corrected`.
@@ -59,14 +92,15 @@ test "growing the flats isn't counted on to mend flats that may run over" {
   expect conclude(inquiry).doubts.has(:setting(:fills_tucked))
 }
 
-// Picks the look that `real` has at each question, or "I can't tell" if it isn't on offer.
-fn answered_truly(description: Description, real: Stack) -> Inquiry {
+// Picks the look that `real` has at each question, or "I can't tell" if it isn't on offer or is
+// on the topic that's skipped.
+fn answered_truly(description: Description, real: Stack, skipped: Topic? = none) -> Inquiry {
   var inquiry = Inquiry(description)
   while inquiry.next_question() is some(question) {
     look = question.check.sign_of(real)
     expect inquiry.record(Answer {
       question,
-      sign: if question.offers(look) { look } else { none },
+      sign: if question.offers(look) and question.check.topic != skipped { look } else { none },
     })
   }
 
@@ -75,10 +109,13 @@ fn answered_truly(description: Description, real: Stack) -> Inquiry {
 
 test "with no order given, two layers out of place are both found and moved" {
   real = stack_of([:background, :shadows, :flats, :lines])
-  verdict = conclude(answered_truly(Description.usual(), real))
+  inquiry = answered_truly(Description.usual(), real)
   var stack = copy real
-  for change in verdict.repair.changes() { stack = changed(stack, change) }
-  expect stack == stack_of(usual)
+  for change in conclude(inquiry).repair.changes() { stack = changed(stack, change) }
+
+  // At the very bottom, a scan would have looked the same.
+  expect inquiry.suspects.has(Stack { ..real, settings: Settings { paper: :white } })
+  expect stack == stack_of(usual, settings: Settings { line_blend: :multiply })
 }
 
 test "a scan that's under the flats isn't moved over them and left on Normal" {
