@@ -42,3 +42,37 @@ test "moving a layer says that the order is known, and unticking that puts it ba
   tab.click("My layers are in the order below")
   expect rows(tab) == ["Line art", "Shadows", "Flats", "Background"]
 }
+
+// The tally that she'd start with. This comes back to the form.
+fn first_tally(tab: test_tabs.BrowserTab) -> List<Text> {
+  tab.click("Show me the pictures")
+  tally = tab.texts(css(".tally"))
+  tab.click("Change your layers")
+  tally
+}
+
+test "adding a layer unticks the order and keeps the rows, and taking one out leaves the tick" {
+  set_time_limit(120s)
+  tab = open_tab("/")
+  tab.click(css("label", text: "Background"))
+  tab.focus("Move Line art")
+  for key in ["space", "down", "space"] { tab.press(key) }
+  expect rows(tab) == ["Shadows", "Line art", "Flats"]
+  expect tab.is_checked("My layers are in the order below")
+
+  hers: List<Text> = ["Shadows", "Line art", "Flats", "Background"]
+  tab.click(css("label", text: "Background"))
+  expect not tab.is_checked("My layers are in the order below")
+  expect rows(tab) == hers
+  tab.reload()
+  expect not tab.is_checked("My layers are in the order below")
+  expect rows(tab) == hers
+  expect first_tally(tab) == ["5,184 of 5,184 possible stacks still fit"]
+
+  tab.click("My layers are in the order below")
+  expect rows(tab) == hers
+  expect first_tally(tab) == ["216 of 216 possible stacks still fit"]
+  tab.click(css("label", text: "Shadows"))
+  expect rows(tab) == hers[1..]
+  expect tab.is_checked("My layers are in the order below")
+}
