@@ -1,6 +1,6 @@
 // What someone has said about their layers, and the stacks that could be theirs.
 import ./dial { Dial, Setting }
-import ./order { Order, Role }
+import ./order { Order, Role, without }
 import ./repair { repair }
 import ./stack { Effect, Settings, Stack }
 
@@ -33,6 +33,12 @@ pub fn Description.tell(edit self, dial: Dial, setting: Setting?) {
 
 // The line art and the flats can't be taken out. A layer that's added goes where it belongs.
 pub fn Description.set_layer(edit self, role: Role, is_present: Bool) {
+  // An order that's taken as their word never has a layer in a place that they didn't give it.
+  claim if @is_order_known {
+    old @is_order_known
+      and (@order == old @order or @order.roles == without(old @order.roles, role))
+  }
+
   if is_present == @order.has(role) { return }
   var roles = @order.roles.filter(other => other != role)
   if is_present {
