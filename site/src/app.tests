@@ -41,3 +41,18 @@ test "with every layer and no answers at all, everything is left in doubt" {
   // That's the order, and each dial but the paper.
   expect tab.count(css(".doubts li")) == 8
 }
+
+test "with the order unticked, each screen after the form is the same however the rows lie" {
+  set_time_limit(120s)
+  usual = open_tab("/?layers=lines.shadows.flats.background&picks=start")
+  shuffled = open_tab("/?layers=background.flats.lines.shadows&picks=start")
+  for pick in her_picks {
+    expect shuffled.texts(css("main")) == usual.texts(css("main"))
+    usual.click(css("button[aria-label='{pick}']"))
+    shuffled.click(css("button[aria-label='{pick}']"))
+  }
+
+  expect shuffled.texts(css("main")) == usual.texts(css("main"))
+  shuffled.visit("/?layers=background.flats.lines.shadows&order=known&picks=start")
+  expect shuffled.has_text(css(".trail"), "Background, Flats, Line art, Shadows")
+}

@@ -31,7 +31,7 @@ test "a setting shows in the preview, lasts through a reload and can be taken ba
   expect preview_sky(tab) == (0xbf, 0xe4, 0xf2)
 }
 
-test "moving a layer says that the order is known, and unticking that puts it back" {
+test "moving a layer says that the order is known, and unticking that leaves the rows" {
   set_time_limit(120s)
   tab = open_tab("/")
   expect not tab.is_checked("My layers are in the order below")
@@ -40,7 +40,10 @@ test "moving a layer says that the order is known, and unticking that puts it ba
   expect rows(tab) == ["Shadows", "Flats", "Line art", "Background"]
   expect tab.is_checked("My layers are in the order below")
   tab.click("My layers are in the order below")
-  expect rows(tab) == ["Line art", "Shadows", "Flats", "Background"]
+  expect rows(tab) == ["Shadows", "Flats", "Line art", "Background"]
+  tab.reload()
+  expect rows(tab) == ["Shadows", "Flats", "Line art", "Background"]
+  expect not tab.is_checked("My layers are in the order below")
 }
 
 // The tally that she'd start with. This comes back to the form.

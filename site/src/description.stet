@@ -6,7 +6,8 @@ import ./stack { Effect, Settings, Stack }
 
 const misplaced_layer_rarity = 3
 
-// A dial that isn't in `told` is one that they aren't sure of.
+// `order` has the form's rows, and only says which layers there are unless `is_order_known`. A dial
+// that isn't in `told` is one that they aren't sure of.
 pub data Description { order: Order, is_order_known: Bool = false, told: List<Setting> = [] }
 
 pub fn Description.usual() -> Description {
@@ -31,13 +32,16 @@ pub fn Description.tell(edit self, dial: Dial, setting: Setting?) {
   if setting is some(known) { @told.push(known) }
 }
 
-// The line art and the flats can't be taken out. A layer that's added goes where it belongs.
+// The line art and the flats can't be taken out. A layer that's added goes where it belongs, which
+// may not be where they have it, so the order is no longer known.
 pub fn Description.set_layer(edit self, role: Role, is_present: Bool) {
   // An order that's taken as their word never has a layer in a place that they didn't give it.
   claim if @is_order_known {
     old @is_order_known
       and (@order == old @order or @order.roles == without(old @order.roles, role))
   }
+
+  claim if not is_present { @is_order_known == old @is_order_known }
 
   if is_present == @order.has(role) { return }
   var roles = @order.roles.filter(other => other != role)
@@ -46,6 +50,7 @@ pub fn Description.set_layer(edit self, role: Role, is_present: Bool) {
   }
 
   @order = Order.of(roles) else return
+  if is_present { @forget_order() }
   @told.retain(setting => setting.dial.role != role)
 }
 
@@ -53,12 +58,14 @@ pub fn Description.set_order(edit self, take order: Order) {
   (@order, @is_order_known) = (order, true)
 }
 
-// An order that isn't known is listed as it should be.
-pub fn Description.forget_order(edit self) {
-  (@order, @is_order_known) = (@order.corrected(), false)
+pub fn Description.forget_order(edit self) { @is_order_known = false }
+
+// Away from the form, an order that isn't known is listed as it should be.
+pub fn Description.listed_order(self) -> Order {
+  if @is_order_known { @order } else { @order.corrected() }
 }
 
-// Their stack, with the usual setting wherever they aren't sure.
+// The form's rows as a stack, with the usual setting wherever they aren't sure.
 pub fn Description.assumed(self) -> Stack {
   var settings = Settings {}
   for dial in Dial.all {

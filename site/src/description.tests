@@ -69,3 +69,14 @@ test "the candidates come in order of how rare their mistakes are" {
 
   expect rarities == rarities.sorted()
 }
+
+// The questions and the fix follow from the candidates, and ties between those go by their places.
+test "unless the order is known, the rows' order changes neither the candidates nor their ranks" (
+  roles: List<Role>,
+  told: List<Setting>,
+) {
+  set_time_limit(120s)
+  rows = helpers.order_from(roles)
+  expect Description { order: rows, told }.candidates()
+    == Description { order: rows.corrected(), told }.candidates()
+}

@@ -19,7 +19,7 @@ pub view Trail() {
           <span class="blank" aria-hidden="true"><icons.Icon name={icons.layers}/></span>
           <span>
             <small>"Your layers"</small>
-            {session.description.order.roles.map(role => role.title).join(", ")}
+            {session.description.listed_order().roles.map(role => role.title).join(", ")}
           </span>
         </button>
       </li>

@@ -35,8 +35,7 @@ fn picks_text(picks: [Sign?]) -> Text {
 pub fn Query.visit(self) -> Visit {
   roles = @layers.split('.').list().filter_map(word => Role.from_name(word))
   order = Order.of(roles) else return Visit { description: Description.usual() }
-  var description = Description { order, is_order_known: true }
-  if @order != known { description.forget_order() }
+  var description = Description { order, is_order_known: @order == known }
   for word in @told.split('.') {
     setting = Setting.from_name(word) else continue
     if order.has(setting.dial.role) { description.tell(setting.dial, setting) }

@@ -22,7 +22,6 @@ test "a visit reads back the same" (
   picks: List<Sign?>?,
 ) {
   var description = Description { order: order_from(roles), is_order_known }
-  if not is_order_known { description.forget_order() }
   for setting in told {
     if description.order.has(setting.dial.role) { description.tell(setting.dial, setting) }
   }
