@@ -138,3 +138,26 @@ test "no step has her repaint anything but the flats, or names the line art as t
     }
   }
 }
+
+// No list of words can know every way to merge a layer, such as its shortcut. So each reason is
+// here in full, and whoever adds or rewords one has to check that it leaves the line art alone.
+test "these are all the reasons, and they say nothing more" {
+  expect Set.of(every_step().map(step => Text(reason(step)))) == Set<Text>.of([
+    "Whatever is above the ink can paint over it, or get clipped to it.",
+    "There they light up the colors and the shadows, and leave the ink dark.",
+    "Shadows have to be above the flats to darken them, and below the ink to leave it alone.",
+    "The flats are the base. Shading and ink go above them, and the background goes below.",
+    "The background is solid, so it hides every layer that’s under it.",
+    "This is in case your line art is on white paper, which would now hide your colors. If it’s transparent, Multiply is harmless.",
+    "Erasing the paper left pale pixels along each line. On Multiply they vanish, and you don’t have to touch the drawing.",
+    "The white of the paper is solid paint, which hides what’s under it. On Multiply, white turns clear and the ink stays.",
+    "On Multiply, the flats let whatever is behind them show through and muddy them.",
+    "Screen can only lighten, so the shadows come out as a glow. Multiply darkens.",
+    "On Normal, the shadow’s own color covers the flats. Multiply darkens each color instead.",
+    "Multiply can only darken, so the highlights come out as stains. Screen lightens.",
+    "On Normal, the highlight’s own color covers the flats. Screen lightens each color instead.",
+    "Without clipping, every stroke that strays off the character shows. With it, the paint only shows where the flats are.",
+    "The bucket stops at a line’s soft edge, and leaves a pale strip unpainted. Two or three more pixels close it.",
+    "The color reaches past the outline. Ending it under the ink hides its edge.",
+  ])
+}
