@@ -1,7 +1,7 @@
 // The words of the conclusion: what to change, and why.
 import ./order { Role }
 import ./programs { Program, directions }
-import ./repair { Step }
+import ./repair { Repair, Step }
 import ./stack { Blend, Edge, Paper }
 import ./verdict { Doubt }
 
@@ -53,6 +53,14 @@ table why_blend(role: Role, was: Blend) -> Str {
 table why_tuck(edge: Edge) -> Str {
   :short => "The bucket stops at a line’s soft edge, and leaves a pale strip unpainted. Two or three more pixels close it."
   else   => "The color reaches past the outline. Ending it under the ink hides its edge."
+}
+
+// A move never changes the clipping in our stacks, but it can in a painting program.
+pub fn clipping_reminder(plan: Repair) -> Text? {
+  clipped = [Role.highlights, Role.shadows].filter(role => plan.end.order.has(role))
+  if clipped.is_empty() or not plan.steps.any(step => step.change is :move(_, _)) { return none }
+  nouns = clipped.map(role => role.noun).join(" and ")
+  "Moving a layer can turn clipping on or off. Afterwards, check that the {nouns} are clipped to the flats, and that nothing else is clipped."
 }
 
 pub fn thing_to_check(doubt: Doubt) -> Text {

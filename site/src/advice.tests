@@ -161,3 +161,14 @@ test "these are all the reasons, and they say nothing more" {
     "The color reaches past the outline. Ending it under the ink hides its edge.",
   ])
 }
+
+test "the reminder follows a move, and names the clipped layers that she has" {
+  expect clipping_reminder(repair(stack_of([:shadows, :lines, :flats])))
+    == "Moving a layer can turn clipping on or off. Afterwards, check that the shadows are clipped to the flats, and that nothing else is clipped."
+  expect clipping_reminder(repair(stack_of([:background, :lines, :highlights, :flats])))
+    == "Moving a layer can turn clipping on or off. Afterwards, check that the highlights are clipped to the flats, and that nothing else is clipped."
+  expect clipping_reminder(repair(stack_of([:lines, :shadows, :highlights, :flats])))
+    == "Moving a layer can turn clipping on or off. Afterwards, check that the highlights and shadows are clipped to the flats, and that nothing else is clipped."
+  expect clipping_reminder(repair(stack_of([:background, :flats, :lines]))) is none
+  expect clipping_reminder(repair(stack_of(Role.all, settings: Settings { edge: :short }))) is none
+}

@@ -1,23 +1,24 @@
 // The list of changes, with directions for someone's own painting program.
 import icons { Icon }
 import storage
-import ./advice { as_text, instruction, reason }
+import ./advice { as_text, clipping_reminder, instruction, reason }
 import ./canvas { PictureCanvas }
 import ./programs { Program, directions }
 import ./repair { Step }
 import ./sample { Shot }
 import ./spot { Picture }
+import ./verdict { Verdict }
 
 live saved_program = storage.slot<Text>("program", Program.clip_studio.name)
 live program = Program.from_name(@saved_program.value) else :clip_studio
 
-pub view Changes(steps: [Step]) {
+pub view Changes(verdict: Verdict) {
   var notice = ""
 
   action copy_steps() {
     restart if running
 
-    was_copied = await Clipboard.write(as_text(steps, @program))
+    was_copied = await Clipboard.write(as_text(verdict.repair.steps, @program))
     @notice = if was_copied { "Copied." } else { "This browser wouldn’t copy it." }
     await sleep(4s)
     @notice = ""
@@ -39,8 +40,9 @@ pub view Changes(steps: [Step]) {
       </button>
     </header>
     <ol>
-      for i, step in steps key i { <StepRow step={step} number={i + 1}/> }
+      for i, step in verdict.repair.steps key i { <StepRow step={step} number={i + 1}/> }
     </ol>
+    if clipping_reminder(verdict.repair) is some(reminder) { <p class="reminder">{reminder}</p> }
   </section>
 }
 

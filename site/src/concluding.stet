@@ -33,7 +33,7 @@ pub view Concluding(verdict: Verdict) {
       </p>
     }
     <BeforeAndAfter plan={plan}/>
-    if not plan.steps.is_empty() { <Changes steps={plan.steps}/> }
+    if not plan.steps.is_empty() { <Changes verdict={verdict}/> }
     <div class="pair stacks">
       <StackList title="Your stack" stack={plan.start} plan={plan}/>
       <StackList title="Corrected stack" stack={plan.end} plan={plan} is_corrected/>

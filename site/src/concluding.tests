@@ -28,7 +28,7 @@ test "pale fringes and spilled shadows end in two changes, and pictures that sho
     "If there’s any white on the line art’s layer, set it to Multiply.",
     "Make sure that your layers end up in the corrected stack’s order.",
   ]
-  expect tab.count(css(".alert")) == 0
+  expect tab.count(css(".alert, .reminder")) == 0
 
   expect color_in(tab, before, beside_ear) == shaded_sky
   expect color_in(tab, after, beside_ear) == sky
@@ -104,7 +104,7 @@ test "line art that may be a scan is set to Multiply once it's over the flats" {
   expect in_stack(tab, "Corrected stack", "li:first-child .tags > *")
     == ["Moved", "Transparent", "Multiply"]
   expect tab.texts(css(".tally")) == ["6 of 36 possible stacks still fit"]
-  expect tab.count(css(".doubts")) == 0
+  expect tab.count(css(".reminder, .doubts")) == 0
 }
 
 test "line art that she says is transparent is only moved" {
@@ -113,4 +113,39 @@ test "line art that she says is transparent is only moved" {
   expect changes(tab) == ["Move the line art to the top"]
   expect in_stack(tab, "Corrected stack", "li:first-child .tags > *")
     == ["Moved", "Transparent", "Normal"]
+}
+
+const healthy_shadows: List<Text> = [
+  "They stay on the character",
+  "They darken it, and it shows through",
+]
+
+const reminder = "Moving a layer can turn clipping on or off. Afterwards, check that the shadows are clipped to the flats, and that nothing else is clipped."
+
+test "a move is followed by a reminder about clipping, which isn't one of the changes" {
+  set_time_limit(120s)
+  tab = after_picking(buried_lines + healthy_shadows, form: "/?layers=lines.shadows.flats")
+  expect heading(tab) == "2 changes should fix it"
+  expect changes(tab) == ["Move the line art to the top", "Set the line art to Multiply"]
+  expect tab.texts(css(".changes ol + .reminder")) == [reminder]
+}
+
+test "a move that lifts no paper over the flats isn't followed by Multiply" {
+  set_time_limit(120s)
+  picks: List<Text> = [
+    "The character is gone",
+    "They hardly show, or not at all",
+    "Lines and colors show, on plain white",
+    "The color meets the line cleanly",
+  ]
+
+  tab = after_picking(picks + healthy_shadows)
+  expect heading(tab) == "1 change should fix it"
+  expect changes(tab) == ["Move the background to just under the flats"]
+  expect tab.texts(css(".reminder")) == [reminder]
+  expect tab.texts(css(".doubts li")) == [
+    "Make sure that the flats are set to Normal.",
+    "Make sure that your layers end up in the corrected stack’s order.",
+    "If there’s any white on the line art’s layer, set it to Multiply.",
+  ]
 }
