@@ -3,7 +3,7 @@ import ./order { Role }
 import ./programs { Program, directions }
 import ./repair { Repair, Step }
 import ./stack { Blend, Edge, Paper }
-import ./verdict { Doubt }
+import ./verdict { Doubt, Verdict }
 
 pub fn instruction(step: Step) -> Text {
   match step.change {
@@ -74,12 +74,15 @@ pub fn thing_to_check(doubt: Doubt) -> Text {
   }
 }
 
-// The steps as a numbered list, to paste beside the drawing.
-pub fn as_text(steps: [Step], program: Program) -> Text {
+// The steps as a numbered list, and the advice that follows them, to paste beside the drawing.
+pub fn as_text(verdict: Verdict, program: Program) -> Text {
   var text = ""
-  for i, step in steps {
+  for i, step in verdict.repair.steps {
     text.add("{i + 1}. {instruction(step)}. {directions(step, program)}\n")
   }
 
+  if clipping_reminder(verdict.repair) is some(reminder) { text.add("{reminder}\n") }
+  if not verdict.doubts.is_empty() { text.add("\nIf it still looks wrong:\n") }
+  for doubt in verdict.doubts { text.add("- {thing_to_check(doubt)}\n") }
   text
 }

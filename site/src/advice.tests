@@ -41,9 +41,11 @@ test "each kind of change has its own instruction and reason" {
 test "no instruction or direction speaks of merging or deleting" (
   roles: List<Role>,
   settings: Settings,
+  doubts: List<Doubt>,
   program: Program,
 ) {
-  words = as_text(repair(Stack { order: order_from(roles), settings }).steps, program).lower_ascii()
+  verdict = Verdict { repair: repair(Stack { order: order_from(roles), settings }), doubts }
+  words = as_text(verdict, program).lower_ascii()
   for harm in ["merge", "flatten", "delete"] { expect not words.contains(harm) }
 }
 
@@ -171,4 +173,16 @@ test "the reminder follows a move, and names the clipped layers that she has" {
     == "Moving a layer can turn clipping on or off. Afterwards, check that the highlights and shadows are clipped to the flats, and that nothing else is clipped."
   expect clipping_reminder(repair(stack_of([:background, :flats, :lines]))) is none
   expect clipping_reminder(repair(stack_of(Role.all, settings: Settings { edge: :short }))) is none
+}
+
+test "the copied text has the steps, then the reminder, and then the doubts" {
+  verdict = Verdict { repair: repair(stack_of([:shadows, :lines, :flats])), doubts: [:order] }
+  expect as_text(verdict, :krita) == """
+    1. Move the line art to the top. Drag it there in the list of layers.
+    Moving a layer can turn clipping on or off. Afterwards, check that the shadows are clipped to the flats, and that nothing else is clipped.
+
+    If it still looks wrong:
+    - Make sure that your layers end up in the corrected stack’s order.
+
+    """
 }

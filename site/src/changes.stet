@@ -18,7 +18,7 @@ pub view Changes(verdict: Verdict) {
   action copy_steps() {
     restart if running
 
-    was_copied = await Clipboard.write(as_text(verdict.repair.steps, @program))
+    was_copied = await Clipboard.write(as_text(verdict, @program))
     @notice = if was_copied { "Copied." } else { "This browser wouldn’t copy it." }
     await sleep(4s)
     @notice = ""

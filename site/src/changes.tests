@@ -19,7 +19,7 @@ test "the directions follow the painting program, which is remembered" {
     == "In Procreate: Select the layer, tap its thumbnail, and choose Clipping Mask."
 }
 
-test "the steps are copied as they're listed" {
+test "the steps and the doubts are copied as they're listed" {
   set_time_limit(120s)
   tab = open_tab(her_fix)
   tab.type("Your painting program", "Photoshop")
@@ -28,6 +28,22 @@ test "the steps are copied as they're listed" {
   expect tab.copied() == """
     1. Grow the flats until they run under the lines. On the flats, pick a color with the Magic Wand, choose Select › Modify › Expand, and fill it again.
     2. Clip the shadows to the flats. Select the layer, and choose Layer › Create Clipping Mask.
+
+    If it still looks wrong:
+    - If there’s any white on the line art’s layer, set it to Multiply.
+    - Make sure that your layers end up in the corrected stack’s order.
+
+    """
+}
+
+test "the reminder is copied after the steps, and nothing follows if there are no doubts" {
+  set_time_limit(120s)
+  tab = open_tab("/?layers=lines.shadows.flats&picks=start.lines_buried.clean.contained.darker")
+  tab.click("Copy the steps")
+  expect tab.copied() == """
+    1. Move the line art to the top. Drag it there in the list of layers.
+    2. Set the line art to Multiply. Select the layer, and pick the mode from the menu above the list of layers.
+    Moving a layer can turn clipping on or off. Afterwards, check that the shadows are clipped to the flats, and that nothing else is clipped.
 
     """
 }
