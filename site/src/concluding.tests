@@ -128,6 +128,8 @@ test "a move is followed by a reminder about clipping, which isn't one of the ch
   expect heading(tab) == "2 changes should fix it"
   expect changes(tab) == ["Move the line art to the top", "Set the line art to Multiply"]
   expect tab.texts(css(".changes ol + .reminder")) == [reminder]
+  expect tab.texts(css(".trail small"))
+    == ["Your layers", "Whole panel", "Edges", "Where shadows land", "Shadow color"]
 }
 
 test "a move that lifts no paper over the flats isn't followed by Multiply" {

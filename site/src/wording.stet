@@ -29,11 +29,13 @@ pub fn title_of(check: Check) -> Text {
 }
 
 table subject_of(topic: Topic) -> Str {
-  :whole                        => "Whole panel"
-  :edges                        => "Edges"
-  :seams                        => "Fills"
-  :shadow_reach or :shadow_tone => "Shadows"
-  :light_reach or :light_tone   => "Highlights"
+  :whole        => "Whole panel"
+  :edges        => "Edges"
+  :seams        => "Fills"
+  :shadow_reach => "Where shadows land"
+  :shadow_tone  => "Shadow color"
+  :light_reach  => "Where highlights land"
+  :light_tone   => "Highlight color"
 }
 
 pub fn caption(check: Check, choice: Choice) -> Str {

@@ -85,10 +85,10 @@ test "a question's words say what to look at" {
     "Whole panel: Which looks most like your panel?",
     "Edges: Zoom in on a line. Which is closest?",
     "Fills: What’s left where the lines were?",
-    "Shadows: Where do your shadows land?",
-    "Shadows: What do your shadows do to the color?",
-    "Highlights: Where do your highlights land?",
-    "Highlights: What do your highlights do to the color?",
+    "Where shadows land: Where do your shadows land?",
+    "Shadow color: What do your shadows do to the color?",
+    "Where highlights land: Where do your highlights land?",
+    "Highlight color: What do your highlights do to the color?",
   ]
 
   for topic in Topic.all {
@@ -100,4 +100,9 @@ test "a question's words say what to look at" {
       :shadow_tone | :light_tone => "Look only at their color"
     })
   }
+}
+
+test "no two rows of the trail have the same title" {
+  checks = question.checks_for(helpers.order_of(Role.all))
+  expect Set.of(checks.map(title_of)).size == checks.size
 }
