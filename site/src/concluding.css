@@ -4,6 +4,7 @@ h2 { font-size: 1.15rem; }
 hgroup p { color: inherit; }
 
 .pair { display: grid; grid-template-columns: repeat(2, minmax(0, 1fr)); gap: 1.2rem; }
+.unchanged { align-items: start; }
 
 figure { position: relative; border: 2.5px solid var(--outline); box-shadow: 5px 5px 0 var(--outline); }
 figure :global(.zoomable-frame) { border: 0; border-radius: 0; }

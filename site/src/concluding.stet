@@ -1,4 +1,5 @@
-// The last screen: before and after, the changes, and the two stacks.
+// The last screen: before and after, the changes, and the two stacks. With no changes, it has one
+// picture and one stack.
 import icons { Icon }
 import extra/zoomable { Zoom, Zoomable }
 import ./advice { instruction, reason, thing_to_check }
@@ -13,35 +14,57 @@ import ./verdict { Doubt, Verdict }
 
 pub view Concluding(verdict: Verdict) {
   plan = verdict.repair
+  is_inconclusive = verdict.is_inconclusive(session.inquiry.answers)
 
   <div class="concluding">
     <hgroup>
       <h1 tabindex="-1" autofocus>
-        if plan.steps.is_empty() {
+        if is_inconclusive {
+          "We couldn’t narrow it down"
+        } else if plan.steps.is_empty() {
           "We found nothing to change"
         } else {
           "{plan.steps.size.with_noun("change", "changes")} should fix it"
         }
       </h1>
-      <p>
-        "Here’s our fox in your stack, and in the corrected one. Zoom in on either to compare them."
-      </p>
+      if not plan.steps.is_empty() {
+        <p>
+          "Here’s our fox in your stack, and in the corrected one. Zoom in on either to compare them."
+        </p>
+      }
     </hgroup>
+    if is_inconclusive {
+      <Doubts title="What to check" doubts={verdict.doubts}>
+        "Any of these could be the trouble. To narrow it down, go back to a question that you skipped, by choosing an “I can’t tell” in your answers."
+      </Doubts>
+    }
     if session.inquiry.was_look_overruled {
       <p class="alert warning">
         "What you saw with the line art hidden doesn’t fit the edges that you picked earlier. We went by the hidden line art, which is easier to judge."
       </p>
     }
-    <BeforeAndAfter plan={plan}/>
-    if not plan.steps.is_empty() { <Changes verdict={verdict}/> }
-    <div class="pair stacks">
-      <StackList title="Your stack" stack={plan.start} plan={plan}/>
-      <StackList title="Corrected stack" stack={plan.end} plan={plan} is_corrected/>
-    </div>
+    if plan.steps.is_empty() {
+      <Unchanged plan={plan}/>
+    } else {
+      <BeforeAndAfter plan={plan}/>
+      <Changes verdict={verdict}/>
+      <div class="pair stacks">
+        <StackList title="Your stack" stack={plan.start} plan={plan}/>
+        <StackList title="Corrected stack" stack={plan.end} plan={plan} is_corrected/>
+      </div>
+    }
     <small class="muted">
       "Wherever you weren’t sure, “Your stack” has the likeliest setting that fits your answers."
+      // The doubt about the order names the corrected stack, which isn't drawn here.
+      if plan.steps.is_empty() and verdict.doubts.has(:order) {
+        " It needs no changes, so it’s also the corrected stack."
+      }
     </small>
-    if not verdict.doubts.is_empty() { <Doubts doubts={verdict.doubts}/> }
+    if not verdict.doubts.is_empty() and not is_inconclusive {
+      <Doubts title="If it still looks wrong" doubts={verdict.doubts}>
+        "Your answers also fit some less likely stacks, which these would take care of."
+      </Doubts>
+    }
     <footer>
       <button class="inked" on.click={session.go_back()}>
         <Icon name={icons.arrow_left}/>"Back"
@@ -63,6 +86,19 @@ view BeforeAndAfter(plan: Repair) {
   </div>
 }
 
+view Unchanged(plan: Repair) {
+  var zoom = Zoom()
+
+  <div class="pair stacks unchanged">
+    <Zoomed
+      label="Our fox in your stack"
+      picture={Picture { stack: plan.start }}
+      zoom={edit @zoom}
+    />
+    <StackList title="Your stack" stack={plan.start} plan={plan}/>
+  </div>
+}
+
 view Zoomed(label: Str, picture: Picture, edit zoom: Zoom) {
   <figure data-side={label}>
     <Zoomable label={label} zoom={edit @zoom} most={4.0}>
@@ -72,10 +108,10 @@ view Zoomed(label: Str, picture: Picture, edit zoom: Zoom) {
   </figure>
 }
 
-view Doubts(doubts: [Doubt]) {
+view Doubts(title: Str, doubts: [Doubt], children: view()) {
   <section class="doubts">
-    <h2>"If it still looks wrong"</h2>
-    <p>"Your answers also fit some less likely stacks, which these would take care of."</p>
+    <h2>{title}</h2>
+    <p>children()</p>
     <ul>
       for i, doubt in doubts key i { <li>{thing_to_check(doubt)}</li> }
     </ul>

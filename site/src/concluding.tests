@@ -151,3 +151,80 @@ test "a move that lifts no paper over the flats isn't followed by Multiply" {
     "If there’s any white on the line art’s layer, set it to Multiply.",
   ]
 }
+
+fn expect_one_picture_and_stack(tab: BrowserTab) {
+  expect tab.count(css(".concluding canvas.picture")) == 1
+  expect tab.texts(css(".stacks h2")) == ["Your stack"]
+  expect not tab.has_text(css(".concluding"), "compare")
+}
+
+// All that the last screen says outside its headings and lists.
+fn sentences(tab: BrowserTab) -> List<Text> {
+  tab.texts(css(".concluding p:not(li p), .concluding > small"))
+}
+
+test "with changes, she's asked to compare, and the doubts come last" {
+  set_time_limit(120s)
+  tab = after_picking(her_picks)
+  expect tab.texts(css(".concluding h2"))
+    == ["What to change", "Your stack", "Corrected stack", "If it still looks wrong"]
+  expect sentences(tab) == [
+    "Here’s our fox in your stack, and in the corrected one. Zoom in on either to compare them.",
+    "Wherever you weren’t sure, “Your stack” has the likeliest setting that fits your answers.",
+    "Your answers also fit some less likely stacks, which these would take care of.",
+  ]
+}
+
+test "if she could never tell, the doubts come first, and the trail leads back" {
+  set_time_limit(120s)
+  tab = after_picking([])
+  for _ in 0..5 {
+    test_tabs.wait(1s)
+    tab.click("I can’t tell")
+  }
+
+  expect heading(tab) == "We couldn’t narrow it down"
+  expect tab.texts(css("hgroup + .doubts h2")) == ["What to check"]
+  expect tab.texts(css(".doubts li")) == [
+    "Make sure that the shadows are clipped.",
+    "Make sure that the flats end under the lines.",
+    "If there’s any white on the line art’s layer, set it to Multiply.",
+    "Make sure that the shadows are set to Multiply.",
+    "Make sure that your layers end up in the corrected stack’s order.",
+    "Make sure that the flats are set to Normal.",
+  ]
+  expect sentences(tab) == [
+    "Any of these could be the trouble. To narrow it down, go back to a question that you skipped, by choosing an “I can’t tell” in your answers.",
+    "Wherever you weren’t sure, “Your stack” has the likeliest setting that fits your answers. It needs no changes, so it’s also the corrected stack.",
+  ]
+  expect_one_picture_and_stack(tab)
+
+  tab.click("Change: Edges: I can’t tell")
+  expect heading(tab) == "Zoom in on a line. Which is closest?"
+}
+
+test "a healthy stack is shown once" {
+  set_time_limit(120s)
+  looks: List<Text> = ["Lines, colors and background all show", "The color meets the line cleanly"]
+  tab = after_picking(looks + healthy_shadows + ["The colors meet, with no gaps"])
+  expect heading(tab) == "We found nothing to change"
+  expect_one_picture_and_stack(tab)
+  expect in_stack(tab, "Your stack", "b") == ["Line art", "Shadows", "Flats", "Background"]
+  expect tab.texts(css(".concluding figcaption")) == ["Our fox in your stack"]
+  expect color_in(tab, ".concluding canvas.picture", shaded_tail) == shaded_fur
+}
+
+test "it only couldn't narrow it down with no changes, some doubts and a skipped question" {
+  set_time_limit(120s)
+  tab = open_tab("/?layers=lines.flats&picks=start.on_white.clean.fills_meet")
+  expect heading(tab) == "We found nothing to change"
+  expect tab.texts(css(".concluding h2")) == ["Your stack", "If it still looks wrong"]
+
+  tab.visit("/?layers=lines.flats.background&picks=start.complete.clean.unsure")
+  expect heading(tab) == "We found nothing to change"
+  expect tab.texts(css(".concluding h2")) == ["Your stack"]
+
+  tab.visit("/?layers=lines.flats.background&picks=start.complete.fringe.unsure")
+  expect heading(tab) == "1 change should fix it"
+  expect tab.texts(css(".doubts h2")) == ["If it still looks wrong"]
+}

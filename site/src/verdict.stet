@@ -5,7 +5,7 @@ import ./following {
   after_doubts, after_steps, doubts_put_right, is_mended, is_whited_out, line_blend_carries_over,
   needs,
 }
-import ./inquiry { Inquiry }
+import ./inquiry { Answer, Inquiry }
 import ./repair { Repair, Step, changed, repair }
 import ./stack { Stack }
 
@@ -68,6 +68,11 @@ pub fn conclude(inquiry: Inquiry) -> Verdict {
   }
 
   Verdict { doubts, repair: plan }
+}
+
+// Whether there may be nothing to change only because a question was skipped.
+pub fn Verdict.is_inconclusive(self, answers: [Answer]) -> Bool {
+  @repair.steps.is_empty() and not @doubts.is_empty() and answers.any(answer => answer.sign is none)
 }
 
 fn would_white_out(steps: [Step], suspect: Stack) -> Bool {

@@ -1,7 +1,6 @@
 import ./description { Description }
 import ./dial { Setting }
 import ./helpers { order_from, order_of, stack_of, usual }
-import ./inquiry { Answer }
 import ./order { Role }
 import ./sign { Sign, Topic }
 import ./spot { Picture }
