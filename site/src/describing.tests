@@ -79,3 +79,14 @@ test "adding a layer unticks the order and keeps the rows, and taking one out le
   expect rows(tab) == hers[1..]
   expect tab.is_checked("My layers are in the order below")
 }
+
+test "at 1280 by 800, the usual rows and the way on all show without scrolling" {
+  set_time_limit(120s)
+  tab = open_tab("/?layers=lines.shadows.flats.background&order={each("unsure", "known")}")
+  tab.resize(1280, 800)
+  list = tab.bounding_box(css(".layer-list"))
+  bar = tab.bounding_box(css(".form footer"))
+  expect rows(tab).size == 4 and tab.bounding_box(css(".cover")).y >= 0.0
+  expect list.y + list.height <= bar.y
+  expect bar.y + bar.height <= 800.0
+}
