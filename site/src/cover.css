@@ -3,7 +3,7 @@
   grid-template-columns: minmax(0, 2fr) minmax(0, 3.4fr);
   gap: 1.25rem 2rem;
   align-items: center;
-  margin-block: 0.5rem 2rem;
+  margin-block: 0 1.6rem;
 }
 
 h1 { font-size: clamp(2.1rem, 4.2vw, 3.3rem); line-height: 1.02; }

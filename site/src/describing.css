@@ -5,16 +5,17 @@
   align-items: start;
 }
 
-.form { display: grid; gap: 0.9rem; }
-h2 { font-size: 1.4rem; }
-h2 + p { margin-top: -0.6rem; }
+/* It's tight enough for the usual four rows to clear the footer at 1280 by 800. */
+.form { display: grid; gap: 0.7rem; }
+h2 { margin: 0; font-size: 1.4rem; }
+h2 + p { margin-block: -0.4rem 0; }
 
-.extras { display: flex; flex-flow: row wrap; gap: 0.4rem 1.25rem; }
+.extras { display: flex; flex-flow: row wrap; gap: 0.4rem 1.25rem; margin: 0; }
 .extras legend { float: left; width: auto; margin: 0; }
 
 .layer-list { display: grid; gap: 0.4rem; }
 .layer-list > :global(li) {
-  padding: 0.45rem 0.6rem 0.45rem 0.3rem;
+  padding: 0.35rem 0.6rem 0.35rem 0.3rem;
   border: 1.5px solid var(--rule);
   border-radius: 8px;
   background: var(--sheet);
@@ -47,7 +48,7 @@ footer {
   bottom: 0;
   display: flex;
   justify-content: end;
-  margin: -0.9rem -0.3rem -0.6rem;
+  margin: -0.7rem -0.3rem -0.6rem;
   padding: 0.7rem 0.3rem;
   border-top: 1.5px solid var(--rule);
   background: var(--sheet);
