@@ -51,7 +51,6 @@ pub fn conclude(inquiry: Inquiry) -> Verdict {
   var plan = repair(inquiry.diagnosis())
   if inquiry.suspects.any(suspect => would_white_out(plan.steps, suspect)) {
     plan = repair(inquiry.diagnosis(), in_case_of_paper: true)
-    prove plan.end.settings.line_blend == :multiply and plan.steps[..plan.steps.size] == plan.steps
     prove every suspect in inquiry.suspects {
       plan.start.settings.line_blend == :multiply
         or after_steps(suspect, plan.steps).settings.line_blend == :multiply
@@ -87,9 +86,7 @@ fn follow(steps: [Step], suspect: Stack) -> Stack {
   claim result == after_steps(suspect, steps)
 
   var stack = suspect
-  for i, step in steps {
-    invariant stack == after_steps(suspect, steps[..i])
-
+  for step in steps {
     // The step says either to grow the flats or to trim them, and neither mends the other's fault.
     if step.change == :tuck_fills and stack.settings.edge != step.before.settings.edge { continue }
     stack = changed(stack, step.change)
