@@ -63,7 +63,9 @@ test "answers that disagree are pointed out, and Back reopens the last one" {
   set_time_limit(120s)
   tab = open_tab("/?layers=lines.flats&picks=start.on_white.clean.gaps")
   expect heading(tab) == "1 change should fix it"
-  expect tab.has_text(css(".alert"), "We went by the hidden line art")
+  expect tab.texts(css(".alert")) == [
+    "What you saw with the line art hidden doesn’t fit the edges that you picked earlier. We went by the hidden line art, which is easier to judge.",
+  ]
   tab.click("Back")
   expect heading(tab) == "What’s left where the lines were?"
 }
