@@ -1,5 +1,5 @@
 // Narrows the stacks that could be someone's, one answer at a time.
-import ./description { Description, could_be, fits }
+import ./description { Description }
 import ./question { Check, Question, checks_for, is_first_with_its_look }
 import ./repair { repair }
 import ./sign { Sign }
@@ -18,7 +18,10 @@ pub fn Answer.agrees_with(self, stack: Stack) -> Bool {
 }
 
 pub type Inquiry {
+  // The form is about their file before any changes, so in a later round only its layers count.
   pub readonly description: Description,
+  // The stacks that were possible before any answer. They're frozen so that copies share them.
+  pub readonly candidates: Frozen<List<Stack>>,
   pub readonly answers: List<Answer> = [],
   // The stacks that are still possible, with the likeliest first.
   pub readonly suspects: List<Stack>,
@@ -28,9 +31,7 @@ pub type Inquiry {
 }
   claim not @suspects.is_empty()
   claim every stack in @suspects { @pool.has(stack) }
-  claim every stack in @pool {
-    @description.candidates().has(stack) and fits(stack, @description)
-  }
+  claim every stack in @pool { @candidates.value.has(stack) }
   claim every answer in @answers {
     every stack in @pool {
       answer.question.check == look_at_edges or answer.agrees_with(stack)
@@ -41,7 +42,7 @@ pub type Inquiry {
   }
   // Only an answer can rule out a candidate, and the page only warns that answers disagree if they
   // do.
-  claim every stack in @description.candidates() {
+  claim every stack in @candidates.value {
     if agree_with(@answers, stack) { @suspects.has(stack) and not @was_look_overruled }
   }
 
@@ -49,24 +50,33 @@ pub spec fn agree_with(answers: [Answer], stack: Stack) -> Bool {
   every answer in answers { answer.agrees_with(stack) }
 }
 
-// If their stack fits what they said and shows what they picked, it's still among the suspects.
+// If their stack is a candidate and shows what they picked, it's still among the suspects.
 pub proof fn keeps_the_real_stack(inquiry: Inquiry, real: Stack) {
-  require could_be(real, inquiry.description) and agree_with(inquiry.answers, real)
+  require inquiry.candidates.value.has(real) and agree_with(inquiry.answers, real)
   claim inquiry.suspects.has(real) and not inquiry.was_look_overruled
 }
 
 pub fn Inquiry.new(take description: Description) -> Inquiry {
   claim result.description == description and result.suspects == description.candidates()
-  claim result.answers.is_empty()
+  claim result.answers.is_empty() and result.candidates.value == description.candidates()
 
   candidates = description.candidates()
   if candidates.is_empty() { panic("Some stack fits every description.") }
-  Inquiry { description, suspects: candidates, pool: candidates }
+  Inquiry.among(candidates, description)
+}
+
+// The likeliest of the candidates comes first.
+pub fn Inquiry.among(take candidates: List<Stack>, take description: Description) -> Inquiry {
+  require not candidates.is_empty()
+  claim result.description == description and result.suspects == candidates
+  claim result.answers.is_empty() and result.candidates.value == candidates
+
+  Inquiry { description, candidates: Frozen.of(candidates), suspects: candidates, pool: candidates }
 }
 
 // The likeliest stack, which is the one that gets repaired.
 pub fn Inquiry.diagnosis(self) -> Stack {
-  claim fits(result, @description)
+  claim @candidates.value.has(result)
   claim @was_look_overruled or every answer in @answers { answer.agrees_with(result) }
 
   @suspects[0]
@@ -75,9 +85,7 @@ pub fn Inquiry.diagnosis(self) -> Stack {
 // It's none when there's nothing left that's worth asking.
 pub fn Inquiry.next_question(self) -> Question? {
   claim if result is some(question) {
-    every choice in question.choices {
-      @description.candidates().has(choice.stack) and fits(choice.stack, @description)
-    }
+    every choice in question.choices { @candidates.value.has(choice.stack) }
   }
 
   claim if result is some(question) {
@@ -175,7 +183,8 @@ pub spec fn Inquiry.takes(self, answer: Answer) -> Bool {
 
 // Returns false, and changes nothing, if no stack that's left shows that sign.
 pub fn Inquiry.record(edit self, take answer: Answer) -> Bool {
-  claim @description == old @description and result == (old self).takes(answer)
+  claim @description == old @description and @candidates == old @candidates
+  claim result == (old self).takes(answer)
   claim if result { @answers == old @answers + [answer] } else { identical(self, old self) }
 
   // A true answer is always taken, and never rules out the stack that they really have.

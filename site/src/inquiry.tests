@@ -54,6 +54,17 @@ test "nothing is asked about what's already known" {
   expect offered(after([:fringe, :gaps], description: description)) == []
 }
 
+test "among other candidates, the form's settings count for nothing" {
+  candidates: List<Stack> = [
+    stack_of(usual),
+    stack_of(usual, settings: Settings { shadows: spilled }),
+  ]
+  form = Description { order: order_of(usual), told: [:shadows_unclipped, :lines_on_white] }
+  inquiry = Inquiry.among(candidates, form)
+  expect inquiry.diagnosis() == stack_of(usual)
+  expect offered(inquiry) == [:contained, :spilling]
+}
+
 test "gaps under the lines overrule edges that looked clean" {
   inquiry = after([:complete, :clean, :contained, :darker, :gaps])
   expect inquiry.was_look_overruled

@@ -20,7 +20,6 @@ pub live has_started = @visit.picks is not none
 
 // This is apart from `inquiry` so that the candidates are only worked out once.
 live opening = Inquiry(@description)
-pub live candidate_count = @opening.suspects.size
 
 // Replaying every pick can take seconds with five layers, so a new pick carries on from here.
 var before_pick: Inquiry? = none

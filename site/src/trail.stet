@@ -10,7 +10,7 @@ pub view Trail() {
   <aside class="trail" aria-label="Your answers">
     <p class="tally" role="status">
       <b>{session.inquiry.suspects.size.with_commas()}</b>
-      " of {session.candidate_count.with_commas()} possible stacks still "
+      " of {session.inquiry.candidates.size.with_commas()} possible stacks still "
       if session.inquiry.suspects.size == 1 { "fits" } else { "fit" }
     </p>
     <ol>

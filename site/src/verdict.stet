@@ -1,5 +1,4 @@
 // What the page concludes: the repair, and whatever the answers left open.
-import ./description { fits }
 import ./dial { Dial, Setting }
 import ./following {
   after_doubts, after_steps, doubts_put_right, is_mended, is_whited_out, line_blend_carries_over,
@@ -15,9 +14,9 @@ pub type Doubt = order | setting(Setting)
 pub data Verdict { repair: Repair, doubts: List<Doubt> }
 
 pub fn conclude(inquiry: Inquiry) -> Verdict {
-  // The repair starts from a stack that fits all that they said, and ends on a right one.
+  // The repair starts from one of the candidates, and ends on a right one.
   claim result.repair.start == inquiry.diagnosis()
-    and fits(result.repair.start, inquiry.description)
+    and inquiry.candidates.value.has(result.repair.start)
   claim result.repair.end.is_right()
 
   // It's that stack's own repair, with Multiply added just if the moves could white out a suspect.

@@ -5,6 +5,7 @@ import ./dial { Setting }
 import ./inquiry { Answer, Inquiry }
 import ./order { Order, Role }
 import ./sign { Sign }
+import ./stack { Stack }
 
 // `picks` is none until the questions begin, and a pick is none if they couldn't tell.
 pub data Visit { description: Description, picks: List<Sign?>? = none }
@@ -62,9 +63,10 @@ pub fn replay(take inquiry: Inquiry, picks: [Sign?]) -> Inquiry {
   spec earlier = old inquiry.answers.size
   spec taken = result.answers.size - earlier
   claim result.description == old inquiry.description
+    and result.candidates == old inquiry.candidates
   claim 0 <= taken <= picks.size
   claim every i in 0..taken {
-    is_answer_of(result.answers[earlier + i], picks[i], result.description)
+    is_answer_of(result.answers[earlier + i], picks[i], result.candidates.value)
   }
 
   // It doesn't stop at a pick that was on offer.
@@ -76,7 +78,7 @@ pub fn replay(take inquiry: Inquiry, picks: [Sign?]) -> Inquiry {
   for at, sign in picks {
     invariant inquiry.answers.size == first.answers.size + at
     invariant every i in 0..at {
-      is_answer_of(inquiry.answers[first.answers.size + i], picks[i], first.description)
+      is_answer_of(inquiry.answers[first.answers.size + i], picks[i], first.candidates.value)
     }
 
     question = inquiry.next_question() else break
@@ -97,7 +99,6 @@ pub fn Visit.resume(self, earlier: Inquiry) -> Inquiry? {
 }
 
 // The answer is the pick, and the trail draws it from a candidate.
-spec fn is_answer_of(answer: Answer, pick: Sign?, description: Description) -> Bool {
-  answer.sign == pick
-    and every choice in answer.question.choices { description.candidates().has(choice.stack) }
+spec fn is_answer_of(answer: Answer, pick: Sign?, candidates: [Stack]) -> Bool {
+  answer.sign == pick and every choice in answer.question.choices { candidates.has(choice.stack) }
 }
