@@ -1,5 +1,6 @@
 // What becomes of a stack when someone follows the page's advice. The page runs none of this: it's
-// what the claims in verdict.stet are measured against.
+// what the claims in verdict.stet and outcome.stet are measured against.
+import ./dial { Setting }
 import ./repair { Repair, Step, changed }
 import ./stack { Stack }
 import ./verdict { Doubt }
@@ -24,6 +25,22 @@ pub spec fn after_steps(stack: Stack, steps: [Step]) -> Stack {
     (:tuck_fills, _, _) => so_far
     else => changed(so_far, step.change)
   }
+}
+
+// Whether someone could have `after` once they've followed the steps, with one slip at most.
+pub spec fn could_end_as(stack: Stack, steps: [Step], after: Stack) -> Bool {
+  after == after_steps(stack, steps) or is_slip(stack, steps, after)
+}
+
+// A slip is a step that's left out, or else clipping that's lost to a move.
+pub spec fn is_slip(stack: Stack, steps: [Step], after: Stack) -> Bool {
+  done = after_steps(stack, steps)
+  has_move = any step in steps { step.change is :move(_, _) }
+  (any at in 0..steps.size { after == after_steps(stack, steps[..at] + steps[at + 1..]) })
+    or (has_move and any lost in [Setting.shadows_unclipped, Setting.light_unclipped] {
+      stack.order.has(lost.dial.role)
+        and after == Stack { ..done, settings: lost.applied_to(done.settings) }
+    })
 }
 
 // Whether white paper has come up from under the flats, and is left on Normal to hide them.

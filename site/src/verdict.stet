@@ -81,7 +81,7 @@ fn would_white_out(steps: [Step], suspect: Stack) -> Bool {
   after.settings.line_blend == :normal and after.order.is_above(:lines, :flats)
 }
 
-fn follow(steps: [Step], suspect: Stack) -> Stack {
+pub fn follow(steps: [Step], suspect: Stack) -> Stack {
   claim result == after_steps(suspect, steps)
 
   var stack = suspect

@@ -1,0 +1,54 @@
+// A slow model of someone at her own file. She goes by the words of each change, as the page gives
+// them, so this shares nothing with the code that works out what she may have.
+import ./helpers { order_of }
+import ./order { Role }
+import ./stack { Blend, Stack }
+
+pub fn after_doing(instructions: [Text], take stack: Stack) -> Stack {
+  for words in instructions { do_one(words, edit stack) }
+  stack
+}
+
+fn do_one(words: Str, edit stack: Stack) {
+  if words.starts_with("Grow the flats") and stack.settings.edge == :short {
+    stack.settings.edge = :tucked
+  }
+
+  if words.starts_with("Trim the flats") and stack.settings.edge == :over {
+    stack.settings.edge = :tucked
+  }
+
+  if words == "Clip the shadows to the flats" { stack.settings.shadows.is_clipped = true }
+  if words == "Clip the highlights to the flats" { stack.settings.highlights.is_clipped = true }
+  for role in Role.all {
+    for blend in Blend.all {
+      if words == "Set the {role.noun} to {blend.title}" { stack.settings.set_blend(role, blend) }
+    }
+
+    if not words.starts_with("Move the {role.noun} to") { continue }
+    others = stack.order.roles.filter(other => other != role)
+    above = others.find_where(other => words.ends_with("just under the {other.noun}"))
+    at = if above is some(i) { i + 1 } else { 0 }
+    stack.order = order_of(others[..at] + [role] + others[at..])
+  }
+}
+
+// Her file after each single slip that she could make, in the ticket's order.
+pub fn after_slipping(instructions: [Text], stack: Stack) -> List<Stack> {
+  var files =
+    instructions.map(missed => after_doing(instructions.filter(words => words != missed), stack))
+  had_move = instructions.any(words => words.starts_with("Move"))
+  if had_move and stack.order.has(:shadows) {
+    var file = after_doing(instructions, stack)
+    file.settings.shadows.is_clipped = false
+    files.push(file)
+  }
+
+  if had_move and stack.order.has(:highlights) {
+    var file = after_doing(instructions, stack)
+    file.settings.highlights.is_clipped = false
+    files.push(file)
+  }
+
+  files
+}

@@ -1,0 +1,59 @@
+import ./advice { instruction }
+import ./colorist { after_doing, after_slipping }
+import ./helpers { order_from, stack_of, usual }
+import ./repair { repair }
+import ./stack { Effect, Settings }
+
+const spilled = Effect { blend: :multiply, is_clipped: false }
+
+test "every stack with all the changes made comes before any slip, and growing doesn't trim" {
+  short = stack_of(usual, settings: Settings { edge: :short, shadows: spilled })
+  over = stack_of(usual, settings: Settings { edge: :over, shadows: spilled })
+  expect outcomes(repair(short).steps, [short, over]).map(stack => stack.settings) == [
+    Settings {},
+    Settings { edge: :over },
+    Settings { edge: :short },
+    Settings { shadows: spilled },
+    Settings { edge: :over, shadows: spilled },
+  ]
+}
+
+test "a move may be left out, or may unclip the shadows or the highlights" {
+  stack = stack_of([:highlights, :lines, :shadows, :flats])
+  right: List<Role> = [:lines, :highlights, :shadows, :flats]
+  expect outcomes(repair(stack).steps, [stack]) == [
+    stack_of(right),
+    stack,
+    stack_of(right, settings: Settings { shadows: spilled }),
+    stack_of(right, settings: Settings {
+      highlights: Effect { blend: :screen, is_clipped: false },
+    }),
+  ]
+}
+
+test "a move unclips no layer that she hasn't got" {
+  stack = stack_of([:flats, :lines])
+  expect outcomes(repair(stack).steps, [stack]) == [stack_of([:lines, :flats]), stack]
+}
+
+test "the outcomes, and their order, agree with someone who goes by the words" (
+  roles: List<Role>,
+  settings: Settings,
+  others: List<(u8, Settings)>,
+  in_case_of_paper: Bool,
+) {
+  likeliest = Stack { order: order_from(roles), settings }
+  orders = helpers.permutations(likeliest.order.roles)
+  suspects = [likeliest]
+    + others.map(((pick, mix)) => stack_of(orders[Int(pick) % orders.size], settings: mix))
+  steps = repair(likeliest, in_case_of_paper: in_case_of_paper).steps
+  instructions = steps.map(instruction)
+
+  var expected = List<Stack>()
+  for stack in suspects.map(suspect => after_doing(instructions, suspect))
+      + suspects.flat_map(suspect => after_slipping(instructions, suspect)) {
+    if not expected.has(stack) { expected.push(stack) }
+  }
+
+  expect outcomes(steps, suspects) == expected
+}
