@@ -4,7 +4,7 @@ import ./helpers { every_layer_set, order_of, permutations, usual }
 import ./inquiry { Answer, Inquiry }
 import ./sample { Shot, draw_panel }
 import ./spot { Spot }
-import ./visit { replay }
+import ./progress { replay }
 import ./wording { caption }
 
 // Every question that some run of picks leads to.

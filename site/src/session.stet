@@ -4,9 +4,10 @@ import ./description { Description }
 import ./dial { Dial, Setting }
 import ./inquiry { Inquiry }
 import ./order { Order, Role }
+import ./progress { replay }
 import ./sign { Sign }
 import ./verdict { conclude }
-import ./visit { Query, Visit, replay }
+import ./visit { Query, Visit }
 
 live visit = Query {
   layers: router.query("layers") else "",

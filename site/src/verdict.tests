@@ -5,7 +5,7 @@ import ./order { Role }
 import ./sign { Sign, Topic }
 import ./spot { Picture }
 import ./stack { Effect, Settings }
-import ./visit { replay }
+import ./progress { replay }
 
 const hers: List<Sign?> = [:complete, :fringe, :spilling, :darker, :gaps, :spilling]
 

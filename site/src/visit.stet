@@ -2,10 +2,10 @@
 // sent to a friend all work.
 import ./description { Description }
 import ./dial { Setting }
-import ./inquiry { Answer, Inquiry }
+import ./inquiry { Inquiry }
 import ./order { Order, Role }
+import ./progress { replay }
 import ./sign { Sign }
-import ./stack { Stack }
 
 // `picks` is none until the questions begin, and a pick is none if they couldn't tell.
 pub data Visit { description: Description, picks: List<Sign?>? = none }
@@ -58,36 +58,6 @@ fn read_picks(text: Str) -> List<Sign?>? {
   picks
 }
 
-// Gives each pick to its question, and stops at the first that wasn't on offer.
-pub fn replay(take inquiry: Inquiry, picks: [Sign?]) -> Inquiry {
-  spec earlier = old inquiry.answers.size
-  spec taken = result.answers.size - earlier
-  claim result.description == old inquiry.description
-    and result.candidates == old inquiry.candidates
-  claim 0 <= taken <= picks.size
-  claim every i in 0..taken {
-    is_answer_of(result.answers[earlier + i], picks[i], result.candidates.value)
-  }
-
-  // It doesn't stop at a pick that was on offer.
-  claim if taken < picks.size and result.next_question() is some(question) {
-    picks[taken] is some(sign) and not question.offers(sign)
-  }
-
-  spec first = inquiry
-  for at, sign in picks {
-    invariant inquiry.answers.size == first.answers.size + at
-    invariant every i in 0..at {
-      is_answer_of(inquiry.answers[first.answers.size + i], picks[i], first.candidates.value)
-    }
-
-    question = inquiry.next_question() else break
-    if not inquiry.record(Answer { question, sign }) { break }
-  }
-
-  inquiry
-}
-
 // Replays just the picks that `earlier` hasn't had. It's none unless the visit began as that did.
 pub fn Visit.resume(self, earlier: Inquiry) -> Inquiry? {
   claim if result is some(inquiry) { inquiry.description == @description }
@@ -96,9 +66,4 @@ pub fn Visit.resume(self, earlier: Inquiry) -> Inquiry? {
   taken = earlier.answers.map(answer => answer.sign)
   if earlier.description != @description or not picks.starts_with(taken) { return none }
   replay(earlier, picks[taken.size..])
-}
-
-// The answer is the pick, and the trail draws it from a candidate.
-spec fn is_answer_of(answer: Answer, pick: Sign?, candidates: [Stack]) -> Bool {
-  answer.sign == pick and every choice in answer.question.choices { candidates.has(choice.stack) }
 }

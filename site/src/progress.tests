@@ -1,0 +1,112 @@
+import ./advice { instruction }
+import ./colorist { after_doing, after_slipping }
+import ./dial { Setting }
+import ./helpers { order_from }
+import ./order { Role }
+
+const hers: List<Sign?> = [:complete, :fringe, :spilling, :darker, :gaps, :spilling]
+
+fn after(rounds: [List<Sign?>]) -> Progress { replay_rounds(Progress(Description.usual()), rounds) }
+
+fn instructions(progress: Progress) -> List<Text> {
+  conclude(progress.inquiry).repair.steps.map(instruction)
+}
+
+test "the next round starts afresh, among what she may have now" {
+  progress = after([hers, []])
+  expect progress.round() == 2 and progress.picks() == [hers, []]
+  expect progress.inquiry.candidates.size == 45 and progress.inquiry.suspects.size == 45
+  expect progress.inquiry.next_question()?.check.topic == :whole
+}
+
+test "there's no next round while a question is left, or with nothing to change" {
+  expect after([hers[..5], []]).round() == 1
+  expect after([[:complete, :clean, :contained, :darker, :fills_meet], []]).round() == 1
+}
+
+test "rounds are replayed up to the first step that wasn't on offer" {
+  expect after([hers[..5], [:spilling]]).picks() == [hers[..5]]
+  expect after([hers + [none], [:complete]]).picks() == [hers]
+  expect after([hers, [:complete, :gaps, :clean], []]).picks() == [hers, [:complete]]
+}
+
+test "hiding the line art overrules only this round's edges" {
+  overruled: List<Sign?> = [:complete, :clean, :contained, :darker, :gaps]
+  expect after([overruled]).inquiry.was_look_overruled
+  expect not after([overruled, []]).inquiry.was_look_overruled
+
+  // The gaps were there all along, and edges that look clean don't hide that in round 2 either.
+  again = after([hers, [:complete, :clean, :contained, :gaps]])
+  expect again.inquiry.was_look_overruled
+  expect instructions(again) == ["Grow the flats until they run under the lines"]
+}
+
+test "there's no limit on rounds" {
+  still_short: List<Sign?> = [:complete, :fringe, :gaps]
+  progress = after([hers, [:complete, :fringe, :contained, :gaps]] + List.filled(300, still_short))
+  expect progress.round() == 302
+  expect instructions(progress) == ["Grow the flats until they run under the lines"]
+}
+
+// Picks the look that `real` has at each of this round's questions.
+fn answered_truly(take progress: Progress, real: Stack) -> Progress {
+  while progress.inquiry.next_question() is some(question) {
+    sign = question.check.sign_of(real)
+    expect question.offers(sign)
+    expect progress.answer([sign])
+  }
+
+  progress
+}
+
+test "with true answers and a slip in any list, her stack stays possible and keeps its line art" (
+  roles: List<Role>,
+  told: List<Setting>,
+  is_order_known: Bool,
+  pick: u16,
+  slips: List<u8>,
+) {
+  set_time_limit(120s)
+  var progress = Progress(Description { order: order_from(roles), is_order_known, told })
+  first = copy progress.inquiry.suspects[Int(pick) * 7919 % progress.inquiry.suspects.size]
+  var real = copy first
+  progress = answered_truly(progress, real)
+  for slip in slips {
+    words = instructions(progress)
+    if words.is_empty() { break }
+    files = after_slipping(words, real) + [after_doing(words, real)]
+    real = files[Int(slip) % files.size]
+    expect progress.go_on()
+    progress = answered_truly(progress, real)
+    expect progress.inquiry.suspects.has(real) and not progress.inquiry.was_look_overruled
+    for stack in progress.inquiry.candidates.value {
+      expect stack.order.corrected() == first.order.corrected()
+    }
+  }
+}
+
+// Takes everyone who has one of these files through the rounds, with true answers and no slips.
+// Returns how many lists of changes each was given, and the file that she was left with.
+fn see_through(progress: Progress, files: [Stack]) -> List<(Int, Stack)> {
+  if progress.inquiry.next_question() is some(question) {
+    var ends = List<(Int, Stack)>()
+    for sign, alike in files.group_by(file => question.check.sign_of(file)) {
+      expect question.offers(sign)
+      ends += see_through(replay_rounds(progress, [[sign]]), alike)
+    }
+
+    return ends
+  }
+
+  words = instructions(progress)
+  if words.is_empty() { return files.map(file => (progress.earlier.size, file)) }
+  see_through(replay_rounds(progress, [[], []]), files.map(file => after_doing(words, file)))
+}
+
+test "whichever of the 5,184 stacks is hers, it's right after three lists of changes at most" {
+  set_time_limit(120s)
+  start = Progress(Description.usual())
+  ends = see_through(start, start.inquiry.suspects)
+  expect ends.size == 5184
+  for (lists, file) in ends { expect lists <= 3 and file == file.corrected() }
+}
