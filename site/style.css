@@ -60,6 +60,15 @@ figure { margin: 0; }
 .inked { border: 2px solid var(--outline); background: var(--sheet); font-weight: 700; }
 .inked:hover { background: var(--yellow); color: var(--on-yellow); }
 
+/* The one button on a screen that leads on to the next. */
+.onward {
+  height: auto;
+  padding: 0.7rem 1.2rem;
+  border: 2.5px solid var(--outline);
+  box-shadow: 3px 3px 0 var(--outline);
+  font: 800 1.05rem var(--font-heading);
+}
+
 canvas { display: block; width: 100%; height: auto; }
 figure > canvas.picture { border: 2.5px solid var(--outline); }
 

@@ -37,6 +37,8 @@ h3 { padding-top: 0.2rem; font-size: 1.05rem; }
 
 .reminder { margin-top: 0.9rem; padding: 0.6rem 0.8rem; border-left: 4px solid var(--yellow); background: var(--paper); font-size: 0.93rem; }
 
+footer { display: flex; justify-content: end; margin-top: 0.9rem; padding-top: 0.9rem; border-top: 1.5px solid var(--rule); }
+
 @media (max-width: 44rem) {
   li { grid-template-columns: auto minmax(0, 1fr); }
   .step-pictures { grid-column: 1 / -1; }

@@ -6,6 +6,7 @@ import ./canvas { PictureCanvas }
 import ./programs { Program, directions }
 import ./repair { Step }
 import ./sample { Shot }
+import ./session
 import ./spot { Picture }
 import ./verdict { Verdict }
 
@@ -43,6 +44,11 @@ pub view Changes(verdict: Verdict) {
       for i, step in verdict.repair.steps key i { <StepRow step={step} number={i + 1}/> }
     </ol>
     if clipping_reminder(verdict.repair) is some(reminder) { <p class="reminder">{reminder}</p> }
+    <footer>
+      <button class="primary onward" on.click={session.go_on()}>
+        "I’ve made these changes"<Icon name={icons.arrow_right}/>
+      </button>
+    </footer>
   </section>
 }
 

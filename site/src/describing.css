@@ -54,14 +54,6 @@ footer {
   background: var(--sheet);
 }
 
-.start {
-  height: auto;
-  padding: 0.7rem 1.2rem;
-  border: 2.5px solid var(--outline);
-  box-shadow: 3px 3px 0 var(--outline);
-  font: 800 1.05rem var(--font-heading);
-}
-
 details { border: 0; font-size: 0.9rem; }
 dl { display: grid; grid-template-columns: minmax(0, 9rem) minmax(0, 1fr); gap: 0.4rem 1rem; margin-top: 0.5rem; }
 dt { font-weight: 700; }

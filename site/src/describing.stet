@@ -27,7 +27,7 @@ pub view Describing() {
       <LayerList/>
       <Glossary/>
       <footer>
-        <button class="primary start" on.click={session.start()}>
+        <button class="primary onward" on.click={session.start()}>
           "Show me the pictures"<Icon name={icons.arrow_right}/>
         </button>
       </footer>

@@ -16,8 +16,12 @@ pub const her_picks: List<Text> = [
 pub fn after_picking(picks: [Text], form: Str = "/") -> BrowserTab {
   tab = open_tab(form)
   tab.click("Show me the pictures")
-  for pick in picks { tab.click(css("button[aria-label='{pick}']")) }
+  pick_each(tab, picks)
   tab
+}
+
+pub fn pick_each(tab: BrowserTab, picks: [Text]) {
+  for pick in picks { tab.click(css("button[aria-label='{pick}']")) }
 }
 
 pub fn heading(tab: BrowserTab) -> Text { tab.texts(css("h1")).join("") }

@@ -2,9 +2,8 @@
 import router
 import ./description { Description }
 import ./dial { Dial, Setting }
-import ./inquiry { Inquiry }
 import ./order { Order, Role }
-import ./progress { replay }
+import ./progress { Progress, replay_rounds }
 import ./sign { Sign }
 import ./verdict { conclude }
 import ./visit { Query, Visit }
@@ -17,21 +16,22 @@ live visit = Query {
 }.visit()
 
 pub live description = @visit.description
-pub live has_started = @visit.picks is not none
+pub live has_started = not @visit.rounds.is_empty()
 
-// This is apart from `inquiry` so that the candidates are only worked out once.
-live opening = Inquiry(@description)
+// This is apart from `progress` so that the candidates are only worked out once.
+live opening = Progress(@description)
 
 // Replaying every pick can take seconds with five layers, so a new pick carries on from here.
-var before_pick: Inquiry? = none
+var before_pick: Progress? = none
 live resumed = if @before_pick is some(earlier) { @visit.resume(earlier) } else { none }
 
-pub live inquiry = @resumed else replay(@opening, @visit.picks else [])
+pub live progress = @resumed else replay_rounds(@opening, @visit.rounds)
+pub live inquiry = @progress.inquiry
 pub live question = @inquiry.next_question()
 pub live verdict = conclude(@inquiry)
 
 // These are the picks that were taken, which may be fewer than an edited address has.
-live picks = @inquiry.answers.map(answer => answer.sign)
+live rounds = @progress.picks()
 
 fn address_of(visit: Visit) -> Href {
   query = visit.query()
@@ -53,7 +53,7 @@ pub fn set_order(order: Order) { describe(it => it.set_order(order)) }
 
 pub fn forget_order() { describe(it => it.forget_order()) }
 
-pub fn start() { go_to([]) }
+pub fn start() { go_to([[]]) }
 
 pub fn start_over() {
   router.push(address_of(Visit { description: Description.usual() }))
@@ -62,18 +62,30 @@ pub fn start_over() {
 pub fn edit_layers() { router.push(address_of(Visit { description: @description })) }
 
 pub fn pick(sign: Sign?) {
-  signs = @picks + [sign]
-  @before_pick = @inquiry
-  go_to(signs)
+  var picked = @rounds
+  picked[picked.size - 1].push(sign)
+  carry_on_to(picked)
 }
 
-// Goes back to the question at this position, and forgets the answers from there on.
-pub fn reopen(position: Size) { go_to(@picks[..position]) }
+pub fn go_on() { carry_on_to(@rounds + [[]]) }
 
+fn carry_on_to(take picked: List<List<Sign?>>) {
+  @before_pick = @progress
+  go_to(picked)
+}
+
+// Goes back to the screen that followed the first `count` answers of the round at this position,
+// and forgets all that came after it.
+pub fn reopen(position: Size, count: Size) {
+  go_to(@rounds[..position] + [@rounds[position][..count].list()])
+}
+
+// Before a round's first screen comes the last round's fix, or else the form.
 pub fn go_back() {
-  if @picks.is_empty() { edit_layers() } else { reopen(@picks.size - 1) }
+  (position, count) = (@progress.earlier.size, @inquiry.answers.size)
+  if count == 0 { go_to(@rounds[..position]) } else { reopen(position, count - 1) }
 }
 
-fn go_to(take signs: List<Sign?>) {
-  router.push(address_of(Visit { description: @description, picks: signs }))
+fn go_to(take picked: List<List<Sign?>>) {
+  router.push(address_of(Visit { description: @description, rounds: picked }))
 }

@@ -24,7 +24,7 @@ pub view Trail() {
         </button>
       </li>
       for i, answer in session.inquiry.answers key i {
-        <li><AnswerButton answer={answer} on.choose={session.reopen(i)}/></li>
+        <li><AnswerButton answer={answer} on.choose={session.reopen(session.progress.earlier.size, i)}/></li>
       }
     </ol>
   </aside>

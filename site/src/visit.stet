@@ -2,13 +2,13 @@
 // sent to a friend all work.
 import ./description { Description }
 import ./dial { Setting }
-import ./inquiry { Inquiry }
 import ./order { Order, Role }
-import ./progress { replay }
+import ./progress { Progress, replay_rounds }
 import ./sign { Sign }
 
-// `picks` is none until the questions begin, and a pick is none if they couldn't tell.
-pub data Visit { description: Description, picks: List<Sign?>? = none }
+// `rounds` has each round's picks, and is empty until the questions begin. A pick is none if they
+// couldn't tell.
+pub data Visit { description: Description, rounds: List<List<Sign?>> = [] }
 
 // A visit as the parameters of an address. A list has a dot between its words.
 pub data Query { layers: Text = "", order: Text = "", told: Text = "", picks: Text = "" }
@@ -16,19 +16,24 @@ pub data Query { layers: Text = "", order: Text = "", told: Text = "", picks: Te
 const known = "known"
 const unsure = "unsure"
 const start = "start"
+const changed = "changed"
 
 pub fn Visit.query(self) -> Query {
   Query {
     layers: @description.order.roles.map(role => role.name).join("."),
     order: if @description.is_order_known { known } else { unsure },
     told: @description.told.map(setting => setting.name).join("."),
-    picks: if @picks is some(picks) { picks_text(picks) } else { "" },
+    picks: picks_text(@rounds),
   }
 }
 
-fn picks_text(picks: [Sign?]) -> Text {
-  var text: Text = start
-  for pick in picks { text.add(".{pick?.name else unsure}") }
+fn picks_text(rounds: [List<Sign?>]) -> Text {
+  var text = ""
+  for at, picks in rounds {
+    text.add(if at == 0 { start } else { ".{changed}" })
+    for pick in picks { text.add(".{pick?.name else unsure}") }
+  }
+
   text
 }
 
@@ -42,28 +47,34 @@ pub fn Query.visit(self) -> Visit {
     if order.has(setting.dial.role) { description.tell(setting.dial, setting) }
   }
 
-  Visit { description, picks: read_picks(@picks) }
+  Visit { description, rounds: read_rounds(@picks) }
 }
 
-fn read_picks(text: Str) -> List<Sign?>? {
+fn read_rounds(text: Str) -> List<List<Sign?>> {
   words = text.split('.').list()
-  if words.first() != start { return none }
-  var picks = List<Sign?>()
+  if words.first() != start { return [] }
+  var rounds: List<List<Sign?>> = [[]]
   for word in words[1..] {
+    if word == changed {
+      rounds.push([])
+      continue
+    }
+
     sign = Sign.from_name(word)
     if sign is none and word != unsure { break }
-    picks.push(sign)
+    rounds[rounds.size - 1].push(sign)
   }
 
-  picks
+  rounds
 }
 
 // Replays just the picks that `earlier` hasn't had. It's none unless the visit began as that did.
-pub fn Visit.resume(self, earlier: Inquiry) -> Inquiry? {
-  claim if result is some(inquiry) { inquiry.description == @description }
+pub fn Visit.resume(self, earlier: Progress) -> Progress? {
+  claim if result is some(progress) { progress.inquiry.description == @description }
 
-  picks = try @picks
-  taken = earlier.answers.map(answer => answer.sign)
-  if earlier.description != @description or not picks.starts_with(taken) { return none }
-  replay(earlier, picks[taken.size..])
+  if earlier.inquiry.description != @description { return none }
+  (taken, present) = (earlier.picks(), earlier.round() - 1)
+  rounds = try @rounds.strip_prefix(taken[..present])
+  picks = try (try rounds.first()).strip_prefix(taken[present])
+  replay_rounds(earlier, [picks.list()] + rounds[1..])
 }

@@ -1,4 +1,6 @@
 import ./helpers { order_from, order_of }
+import ./inquiry { Inquiry }
+import ./progress { replay }
 
 test "a visit is written in words" {
   description = Description {
@@ -7,7 +9,7 @@ test "a visit is written in words" {
     told: [:lines_clear, :flats_normal],
   }
 
-  expect Visit { description, picks: [some(:lines_buried), none] }.query() == Query {
+  expect Visit { description, rounds: [[some(:lines_buried), none]] }.query() == Query {
     layers: "flats.lines",
     order: "known",
     told: "lines_clear.flats_normal",
@@ -15,18 +17,23 @@ test "a visit is written in words" {
   }
 }
 
+test "each later round starts with a word of its own" {
+  visit = Visit { description: Description.usual(), rounds: [[some(:gaps)], [none], [], []] }
+  expect visit.query().picks == "start.gaps.changed.unsure.changed.changed"
+}
+
 test "a visit reads back the same" (
   roles: List<Role>,
   is_order_known: Bool,
   told: List<Setting>,
-  picks: List<Sign?>?,
+  rounds: List<List<Sign?>>,
 ) {
   var description = Description { order: order_from(roles), is_order_known }
   for setting in told {
     if description.order.has(setting.dial.role) { description.tell(setting.dial, setting) }
   }
 
-  visit = Visit { description, picks }
+  visit = Visit { description, rounds }
   expect visit.query().visit() == visit
 }
 
@@ -41,11 +48,11 @@ test "settings of missing layers, and words that mean nothing, are dropped" {
   visit = Query {
     layers: "lines.flats",
     told: "shadows_normal.what.lines_clear",
-    picks: "start.on_white.frin.gaps",
+    picks: "start.on_white.frin.gaps.changed",
   }.visit()
 
   expect visit.description.told == [:lines_clear]
-  expect visit.picks == some([some(:on_white)])
+  expect visit.rounds == [[some(:on_white)]]
 }
 
 test "a replay stops at a pick that wasn't on offer, or when the questions run out" {
@@ -54,28 +61,35 @@ test "a replay stops at a pick that wasn't on offer, or when the questions run o
   expect replay(fresh, List<Sign?>.filled(9, none)).answers.size == 5
 }
 
-// Every run of picks that the questions take, finished or not.
-fn runs_from(inquiry: Inquiry) -> List<Inquiry> {
-  question = inquiry.next_question() else return [inquiry]
+// Every run of picks that the questions take, finished or not, in this round and `more` after it.
+fn runs_from(progress: Progress, more: Int) -> List<Progress> {
+  question = progress.inquiry.next_question() else {
+    next = replay_rounds(progress, [[], []])
+    if more == 0 or next == progress { return [progress] }
+    return [progress] + runs_from(next, more - 1)
+  }
+
   signs: List<Sign?> = [none] + question.choices.map(choice => some(choice.sign))
-  [inquiry] + signs.flat_map(sign => runs_from(replay(inquiry, [sign])))
+  [progress] + signs.flat_map(sign => runs_from(replay_rounds(progress, [[sign]]), more))
 }
 
-fn visit_of(inquiry: Inquiry) -> Visit {
-  Visit { description: inquiry.description, picks: inquiry.answers.map(answer => answer.sign) }
+fn visit_of(progress: Progress) -> Visit {
+  Visit { description: progress.inquiry.description, rounds: progress.picks() }
 }
 
 test "carrying on from any earlier screen is the same as starting afresh" {
+  set_time_limit(120s)
   runs = [true, false].flat_map(is_order_known => {
-    runs_from(Inquiry(Description { order: order_of([:lines, :flats]), is_order_known }))
+    runs_from(Progress(Description { order: order_of([:lines, :flats]), is_order_known }), 1)
   })
 
+  expect runs.any(run => run.round() == 2)
   for earlier in runs {
     for later in runs {
       if visit_of(later).resume(earlier) is some(resumed) { expect resumed == later }
     }
 
-    expect visit_of(earlier).resume(Inquiry(earlier.description)) == earlier
+    expect visit_of(earlier).resume(Progress(earlier.inquiry.description)) == earlier
     expect visit_of(earlier).resume(earlier) == earlier
   }
 }
