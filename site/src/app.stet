@@ -4,6 +4,7 @@ import ./asking { Asking }
 import ./concluding { Concluding }
 import ./cover { Cover }
 import ./describing { Describing }
+import ./question { Question }
 import ./session
 import ./trail { Trail }
 
@@ -16,21 +17,25 @@ table Stage | title: Str {
   fix       | "The fix"
 }
 
+fn stage_of(question: Question?) -> Stage {
+  asked = question else return :fix
+  if asked.check.hidden is none { :looks } else { :hiding }
+}
+
 view Page() {
   <main>
     if not session.has_started {
       <Cover/>
       <Describing/>
-    } else if session.question is some(question) {
-      <TopBar stage={if question.check.hidden is none { :looks } else { :hiding }}/>
-      <div class="with-trail">
-        <Asking question={question} key={question.check}/>
-        <Trail/>
-      </div>
     } else {
-      <TopBar stage={:fix}/>
+      round = session.progress.round()
+      <TopBar stage={stage_of(session.question)}/>
       <div class="with-trail">
-        <Concluding verdict={session.verdict}/>
+        if session.question is some(question) {
+          <Asking question={question} key={(round, question.check)}/>
+        } else {
+          <Concluding verdict={session.verdict} key={round}/>
+        }
         <Trail/>
       </div>
     }

@@ -7,7 +7,7 @@ import ./sign { Sign }
 import ./stack { Stack }
 import ./verdict { conclude }
 
-// A round that's over: what they answered, and the changes that they then said they had made.
+// What they answered in a round, and the changes that they then said they had made.
 pub data Round { answers: List<Answer>, steps: List<Step> }
 
 pub type Progress { pub readonly earlier: List<Round>, pub readonly inquiry: Inquiry }
@@ -36,12 +36,15 @@ fn Progress.go_on(edit self) -> Bool {
   true
 }
 
-// The picks that were taken in each round, including this one.
-pub fn Progress.picks(self) -> List<List<Sign?>> {
-  @earlier.map(round => signs_of(round.answers)) + [signs_of(@inquiry.answers)]
+// Every round so far. The last is the present one, in which nothing has been changed yet.
+pub fn Progress.rounds(self) -> List<Round> {
+  @earlier + [Round { answers: @inquiry.answers, steps: [] }]
 }
 
-fn signs_of(answers: [Answer]) -> List<Sign?> { answers.map(answer => answer.sign) }
+// The picks that were taken in each round.
+pub fn Progress.picks(self) -> List<List<Sign?>> {
+  @rounds().map(round => round.answers.map(answer => answer.sign))
+}
 
 // The first list of picks carries on with the present round, and each other list starts the next.
 // It stops at the first pick, or the first new round, that wasn't on offer.

@@ -24,3 +24,7 @@ button:hover { border-color: var(--ink); }
 button > :global(canvas), .blank { border: 1.5px solid var(--outline); }
 .blank { display: grid; place-items: center; aspect-ratio: 4 / 3; background: var(--paper); font-size: 1.3rem; font-weight: 800; }
 small { display: block; color: var(--muted-foreground); font-size: 0.75rem; }
+
+/* On a row of its own, so that it parts the rounds however many columns there are. */
+.made { grid-column: 1 / -1; }
+.made .blank { background: var(--yellow); color: var(--on-yellow); }

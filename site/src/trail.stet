@@ -1,4 +1,4 @@
-// The answers so far, each of which leads back to its question.
+// The answers so far, and the changes between rounds. Each leads back to its screen.
 import icons
 import ./canvas { PictureCanvas }
 import ./inquiry { Answer }
@@ -23,8 +23,18 @@ pub view Trail() {
           </span>
         </button>
       </li>
-      for i, answer in session.inquiry.answers key i {
-        <li><AnswerButton answer={answer} on.choose={session.reopen(session.progress.earlier.size, i)}/></li>
+      for position, round in session.progress.rounds() key position {
+        for i, answer in round.answers key i {
+          <li><AnswerButton answer={answer} on.choose={session.reopen(position, i)}/></li>
+        }
+        if not round.steps.is_empty() {
+          <li class="made">
+            <button class="plain" on.click={session.reopen(position, round.answers.size)}>
+              <span class="blank" aria-hidden="true"><icons.Icon name={icons.wrench}/></span>
+              <b>"You made {round.steps.size.with_noun("change", "changes")}"</b>
+            </button>
+          </li>
+        }
       }
     </ol>
   </aside>
