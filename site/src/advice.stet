@@ -5,6 +5,15 @@ import ./repair { Repair, Step }
 import ./stack { Blend, Edge, Paper }
 import ./verdict { Doubt, Verdict }
 
+pub fn headline(round: Int, changes: Int) -> Text {
+  match (round, changes) {
+    (1, 0) => "We found nothing to change"
+    (1, _) => "{changes.with_noun("change", "changes")} should fix it"
+    (_, 0) => "That should have fixed it"
+    else => "{changes.with_noun("more change", "more changes")} should fix it"
+  }
+}
+
 pub fn instruction(step: Step) -> Text {
   match step.change {
     :move(role, none) => "Move the {role.noun} to the top"

@@ -3,6 +3,15 @@ import ./helpers { order_from, stack_of }
 import ./repair { Change, changed, repair }
 import ./stack { Effect, Settings, Stack }
 
+test headline {
+  1, 0 => "We found nothing to change"
+  1, 1 => "1 change should fix it"
+  1, 2 => "2 changes should fix it"
+  2, 0 => "That should have fixed it"
+  2, 1 => "1 more change should fix it"
+  3, 2 => "2 more changes should fix it"
+}
+
 test "each kind of change has its own instruction and reason" {
   settings = Settings {
     paper: :white,

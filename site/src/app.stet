@@ -29,7 +29,7 @@ view Page() {
       <Describing/>
     } else {
       round = session.progress.round()
-      <TopBar stage={stage_of(session.question)}/>
+      <TopBar stage={stage_of(session.question)} round={round}/>
       <div class="with-trail">
         if session.question is some(question) {
           <Asking question={question} key={(round, question.check)}/>
@@ -42,9 +42,10 @@ view Page() {
   </main>
 }
 
-view TopBar(stage: Stage) {
+view TopBar(stage: Stage, round: Int) {
   <header class="top-bar">
     <b>"Why the color " <em>"looks wrong"</em></b>
+    if round > 1 { <p class="round">"Round {round}"</p> }
     <ol aria-label="Stages">
       for each_stage in Stage.all {
         <li aria-current={if each_stage == stage { "step" }}>

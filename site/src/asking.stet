@@ -17,7 +17,10 @@ pub view Asking(question: Question) {
       >
         {prompt(question.check.topic)}
       </h1>
-      <p>{hint(question.check.topic)}</p>
+      <p>
+        if session.progress.round() > 1 { <b>"Look at your file as it is now."</b> " " }
+        {hint(question.check.topic)}
+      </p>
     </hgroup>
     <ul class="choices" data-count={question.choices.size}>
       for choice in question.choices {

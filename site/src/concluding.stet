@@ -1,8 +1,8 @@
-// The last screen: before and after, the changes, and the two stacks. With no changes, it has one
-// picture and one stack.
+// A round's last screen: before and after, the changes, and the two stacks. With no changes, it has
+// one picture and one stack.
 import icons { Icon }
 import extra/zoomable { Zoom, Zoomable }
-import ./advice { instruction, reason, thing_to_check }
+import ./advice { headline, instruction, reason, thing_to_check }
 import ./canvas { PictureCanvas }
 import ./changes { Changes }
 import ./repair { Repair, Step }
@@ -21,10 +21,8 @@ pub view Concluding(verdict: Verdict) {
       <h1 tabindex="-1" autofocus>
         if is_inconclusive {
           "We couldn’t narrow it down"
-        } else if plan.steps.is_empty() {
-          "We found nothing to change"
         } else {
-          "{plan.steps.size.with_noun("change", "changes")} should fix it"
+          {headline(session.progress.round(), plan.steps.size)}
         }
       </h1>
       if not plan.steps.is_empty() {
@@ -64,6 +62,11 @@ pub view Concluding(verdict: Verdict) {
       <Doubts title="If it still looks wrong" doubts={verdict.doubts}>
         "Your answers also fit some less likely stacks, which these would take care of."
       </Doubts>
+    }
+    if plan.steps.is_empty() {
+      <p>
+        "This page can’t see opacity, masks, groups, or scenery that shares the flats’ layer. If it still looks wrong, check those."
+      </p>
     }
     <footer>
       <button class="inked" on.click={session.go_back()}>

@@ -1,18 +1,13 @@
 import test_tabs { BrowserTab, css, open_tab }
 import ./page_helpers {
-  after_picking, beside_ear, color_in, heading, her_picks, shaded_fur, shaded_sky, shaded_tail, sky,
+  after_picking, beside_ear, changes, color_in, expect_no_changes, heading, her_picks, in_stack,
+  out_of_sight, shaded_fur, shaded_sky, shaded_tail, sky,
 }
 
 with test_tabs
 
 const before = "[data-side=Before] canvas"
 const after = "[data-side=After] canvas"
-
-fn changes(tab: BrowserTab) -> List<Text> { tab.texts(css(".changes h3")) }
-
-fn in_stack(tab: BrowserTab, title: Str, selector: Str) -> List<Text> {
-  tab.texts(css("section[aria-label='{title}'] :is({selector})"))
-}
 
 test "pale fringes and spilled shadows end in two changes, and pictures that show them" {
   set_time_limit(120s)
@@ -154,12 +149,6 @@ test "a move that lifts no paper over the flats isn't followed by Multiply" {
   ]
 }
 
-fn expect_one_picture_and_stack(tab: BrowserTab) {
-  expect tab.count(css(".concluding canvas.picture")) == 1
-  expect tab.texts(css(".stacks h2")) == ["Your stack"]
-  expect not tab.has_text(css(".concluding"), "compare")
-}
-
 // All that the last screen says outside its headings and lists.
 fn sentences(tab: BrowserTab) -> List<Text> {
   tab.texts(css(".concluding p:not(li p), .concluding > small"))
@@ -198,8 +187,9 @@ test "if she could never tell, the doubts come first, and the trail leads back" 
   expect sentences(tab) == [
     "Any of these could be the trouble. To narrow it down, go back to a question that you skipped, by choosing an “I can’t tell” in your answers.",
     "Wherever you weren’t sure, “Your stack” has the likeliest setting that fits your answers. It needs no changes, so it’s also the corrected stack.",
+    out_of_sight,
   ]
-  expect_one_picture_and_stack(tab)
+  expect_no_changes(tab)
 
   tab.click("Change: Edges: I can’t tell")
   expect heading(tab) == "Zoom in on a line. Which is closest?"
@@ -210,7 +200,7 @@ test "a healthy stack is shown once" {
   looks: List<Text> = ["Lines, colors and background all show", "The color meets the line cleanly"]
   tab = after_picking(looks + healthy_shadows + ["The colors meet, with no gaps"])
   expect heading(tab) == "We found nothing to change"
-  expect_one_picture_and_stack(tab)
+  expect_no_changes(tab)
   expect in_stack(tab, "Your stack", "b") == ["Line art", "Shadows", "Flats", "Background"]
   expect tab.texts(css(".concluding figcaption")) == ["Our fox in your stack"]
   expect color_in(tab, ".concluding canvas.picture", shaded_tail) == shaded_fur

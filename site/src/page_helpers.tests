@@ -26,6 +26,23 @@ pub fn pick_each(tab: BrowserTab, picks: [Text]) {
 
 pub fn heading(tab: BrowserTab) -> Text { tab.texts(css("h1")).join("") }
 
+pub fn changes(tab: BrowserTab) -> List<Text> { tab.texts(css(".changes h3")) }
+
+pub fn in_stack(tab: BrowserTab, title: Str, selector: Str) -> List<Text> {
+  tab.texts(css("section[aria-label='{title}'] :is({selector})"))
+}
+
+pub const made_them = "I’ve made these changes"
+pub const out_of_sight = "This page can’t see opacity, masks, groups, or scenery that shares the flats’ layer. If it still looks wrong, check those."
+
+// What every ending with no changes has, and hasn't.
+pub fn expect_no_changes(tab: BrowserTab) {
+  expect tab.count(css(".concluding canvas.picture")) == 1
+  expect tab.texts(css(".stacks h2")) == ["Your stack"]
+  expect not tab.has_text(css(".concluding"), "compare")
+  expect tab.is_visible(out_of_sight) and not tab.is_visible(made_them)
+}
+
 // The color of a canvas at a place that's given in fractions of its width and height.
 pub fn color_in(tab: BrowserTab, selector: Str, place: (F64, F64)) -> (Int, Int, Int) {
   box = tab.bounding_box(css(selector))

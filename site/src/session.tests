@@ -1,18 +1,20 @@
 // Going from round to round, as she sees it on the page.
 import test_tabs { BrowserTab, css, open_tab }
 import ./page_helpers {
-  after_picking, beside_ear, color_in, heading, her_picks, pick_each, shaded_sky, sky,
+  after_picking, beside_ear, changes, color_in, expect_no_changes, heading, her_picks, in_stack,
+  made_them, out_of_sight, pick_each, shaded_sky, sky,
 }
 
 with test_tabs
 
-const made_them = "I’ve made these changes"
 const her_fix = "/?layers=lines.shadows.flats.background&picks=start.complete.fringe.spilling.darker.gaps.spilling"
 
 const all_show = "Lines, colors and background all show"
 const clean = "The color meets the line cleanly"
 const fringe = "A pale fringe runs along the line"
 const contained = "They stay on the character"
+const spilling = "They spill past the character"
+const darker = "They darken it, and it shows through"
 const fills_meet = "The colors meet, with no gaps"
 
 fn tally(tab: BrowserTab) -> Text {
@@ -108,4 +110,135 @@ test "the same kind of screen in another round is a new screen, whose heading ha
   tab.visit("{her_fix}.changed.complete.fringe.contained.fills_meet")
   tab.click("You made 2 changes")
   expect heading(tab) == "2 changes should fix it" and tab.is_focused(css("h1"))
+}
+
+fn round(tab: BrowserTab) -> List<Text> { tab.texts(css(".round")) }
+
+fn skip_question(tab: BrowserTab) {
+  test_tabs.wait(1s)
+  tab.click("I can’t tell")
+}
+
+test "each later screen shows its round, and its questions are about her file as it is now" {
+  set_time_limit(120s)
+  as_it_is = "Look at your file as it is now."
+  tab = after_picking([])
+  for pick in her_picks {
+    expect round(tab) == [] and not tab.is_visible(as_it_is)
+    pick_each(tab, [pick])
+  }
+
+  expect round(tab) == []
+  tab.click(made_them)
+  for pick in [all_show, clean, contained, fills_meet] {
+    expect round(tab) == ["Round 2"] and tab.is_visible(as_it_is)
+    pick_each(tab, [pick])
+  }
+
+  expect round(tab) == ["Round 2"]
+}
+
+test "it worked" {
+  set_time_limit(120s)
+  tab = in_round_two()
+  pick_each(tab, [all_show, clean, contained, fills_meet])
+  expect heading(tab) == "That should have fixed it" and tally(tab) == "4 of 45"
+  expect tab.count(css(".doubts")) == 0
+  expect_no_changes(tab)
+  expect color_in(tab, ".concluding canvas.picture", beside_ear) == sky
+}
+
+test "a halo was hiding behind the short fills" {
+  set_time_limit(120s)
+  tab = in_round_two()
+  pick_each(tab, [all_show, fringe, contained, fills_meet])
+  expect heading(tab) == "1 more change should fix it" and tally(tab) == "1 of 45"
+  expect changes(tab) == ["Set the line art to Multiply"]
+  expect in_stack(tab, "Your stack", ".tags > *")
+    == ["White, erased", "Normal", "Multiply", "Clipped", "Fills under the lines", "Normal"]
+  expect color_in(tab, "[data-side=Before] canvas", beside_ear) == sky
+  expect not tab.is_visible(out_of_sight)
+
+  tab.click(made_them)
+  expect round(tab) == ["Round 3"] and tally(tab) == "2 of 2"
+  pick_each(tab, [clean])
+  expect heading(tab) == "That should have fixed it"
+}
+
+test "if she can't tell in a later round, it couldn't be narrowed down, and there's no going on" {
+  set_time_limit(120s)
+  tab = in_round_two()
+  for _ in 0..5 { skip_question(tab) }
+  expect heading(tab) == "We couldn’t narrow it down" and tally(tab) == "45 of 45"
+  expect tab.texts(css("hgroup + .doubts h2")) == ["What to check"]
+  expect tab.texts(css(".doubts li")) == [
+    "If there’s any white on the line art’s layer, set it to Multiply.",
+    "Make sure that your layers end up in the corrected stack’s order.",
+    "Make sure that the flats end under the lines.",
+    "Make sure that the shadows are clipped.",
+  ]
+  expect_no_changes(tab)
+
+  screen = tab.texts(css("main"))
+  tab.visit("{tab.address()}.changed.complete")
+  expect tab.texts(css("main")) == screen
+}
+
+test "a scan hid sloppy fills" {
+  set_time_limit(120s)
+  tab = after_picking([
+    "Lines on white, with no flat colors", "They hardly show, or not at all", fills_meet,
+    "The colors are solid", contained, darker,
+  ])
+  expect changes(tab) == ["Set the line art to Multiply"]
+  tab.click(made_them)
+  expect tally(tab) == "4 of 4"
+  pick_each(tab, [all_show, "The color runs past the line"])
+  expect changes(tab) == ["Trim the flats back to the middle of the lines"]
+  expect tally(tab) == "1 of 4"
+}
+
+test "a skipped question comes back" {
+  set_time_limit(120s)
+  tab = after_picking([all_show, clean, spilling])
+  skip_question(tab)
+  pick_each(tab, [fills_meet, spilling])
+  expect tab.texts(css(".hide-first .eye")) == ["Background"]
+  test_tabs.wait(1s)
+  pick_each(tab, [spilling])
+  expect changes(tab) == ["Clip the shadows to the flats"]
+  tab.click(made_them)
+  expect tally(tab) == "32 of 32"
+
+  pick_each(tab, [contained])
+  expect heading(tab) == "What do your shadows do to the color?"
+  pick_each(tab, ["They cover it with one flat color"])
+  expect changes(tab) == ["Set the shadows to Multiply"] and tally(tab) == "4 of 32"
+  tab.back()
+  pick_each(tab, [darker])
+  expect heading(tab) == "That should have fixed it" and tally(tab) == "4 of 32"
+}
+
+test "a question that was skipped in an earlier round doesn't leave this one inconclusive" {
+  set_time_limit(120s)
+  tab = open_tab("/?layers=lines.flats&picks=start.on_white.fringe_and_bleed.unsure.changed.clean")
+  expect heading(tab) == "That should have fixed it"
+  expect tab.texts(css(".doubts :is(h2, li)"))
+    == ["If it still looks wrong", "Make sure that the flats are set to Normal."]
+}
+
+test "with nothing to ask, a round goes straight to its end, and Back reopens the fix" {
+  set_time_limit(120s)
+
+  // On plain white, flats look the same on Multiply as on Normal.
+  tab = after_picking(
+    [clean, fills_meet],
+    form: "/?layers=lines.flats&order=known&told=lines_clear.lines_normal.flats_multiply",
+  )
+  expect changes(tab) == ["Set the flats to Normal"]
+  tab.click(made_them)
+  expect heading(tab) == "That should have fixed it" and tally(tab) == "2 of 2"
+  expect round(tab) == ["Round 2"] and tab.is_focused(css("h1"))
+  tab.click("Back")
+  expect heading(tab) == "1 change should fix it"
 }
