@@ -64,6 +64,13 @@ table why_tuck(edge: Edge) -> Str {
   else   => "The color reaches past the outline. Ending it under the ink hides its edge."
 }
 
+// `last_time` has the previous round's changes. They're compared by their words, since growing the
+// flats and trimming them are one Change.
+pub fn repeat_notice(step: Step, last_time: [Step]) -> Str? {
+  if not last_time.any(earlier => instruction(earlier) == instruction(step)) { return none }
+  "We asked for this last time, and it may not have taken. Check that the right layer is selected."
+}
+
 // A move never changes the clipping in our stacks, but it can in a painting program.
 pub fn clipping_reminder(plan: Repair) -> Text? {
   clipped = [Role.highlights, Role.shadows].filter(role => plan.end.order.has(role))
@@ -84,10 +91,12 @@ pub fn thing_to_check(doubt: Doubt) -> Text {
 }
 
 // The steps as a numbered list, and the advice that follows them, to paste beside the drawing.
-pub fn as_text(verdict: Verdict, program: Program) -> Text {
+pub fn as_text(verdict: Verdict, program: Program, last_time: [Step] = []) -> Text {
   var text = ""
   for i, step in verdict.repair.steps {
-    text.add("{i + 1}. {instruction(step)}. {directions(step, program)}\n")
+    text.add("{i + 1}. {instruction(step)}. {directions(step, program)}")
+    if repeat_notice(step, last_time) is some(notice) { text.add(" {notice}") }
+    text.add("\n")
   }
 
   if clipping_reminder(verdict.repair) is some(reminder) { text.add("{reminder}\n") }

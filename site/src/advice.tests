@@ -195,3 +195,17 @@ test "the copied text has the steps, then the reminder, and then the doubts" {
 
     """
 }
+
+test "only a change with the same words as last time's is said not to have taken" {
+  grow = repair(stack_of([:lines, :flats], settings: Settings { edge: :short })).steps
+  trim = repair(stack_of([:lines, :flats], settings: Settings { edge: :over })).steps
+  move_and_trim =
+    repair(stack_of([:flats, :lines], settings: Settings { edge: :over, paper: :halo }))
+  expect repeat_notice(trim[0], grow) is none
+  expect as_text(Verdict { repair: move_and_trim, doubts: [] }, :krita, last_time: trim) == """
+    1. Move the line art to the top. Drag it there in the list of layers.
+    2. Set the line art to Multiply. Select the layer, and pick the mode from the menu above the list of layers.
+    3. Trim the flats back to the middle of the lines. Select the flats, and go around the outline with a hard eraser. Check that the line art isn’t the selected layer. We asked for this last time, and it may not have taken. Check that the right layer is selected.
+
+    """
+}

@@ -35,7 +35,8 @@ h3 { padding-top: 0.2rem; font-size: 1.05rem; }
 
 .directions { padding-left: 0.6rem; border-left: 3px solid var(--primary); font-size: 0.88rem; }
 
-.reminder { margin-top: 0.9rem; padding: 0.6rem 0.8rem; border-left: 4px solid var(--yellow); background: var(--paper); font-size: 0.93rem; }
+.reminder { margin-top: 0.9rem; }
+.reminder, .again { padding: 0.6rem 0.8rem; border-left: 4px solid var(--yellow); background: var(--paper); font-size: 0.93rem; }
 
 footer { display: flex; justify-content: end; margin-top: 0.9rem; padding-top: 0.9rem; border-top: 1.5px solid var(--rule); }
 

@@ -1,7 +1,7 @@
 // The list of changes, with directions for someone's own painting program.
 import icons { Icon }
 import storage
-import ./advice { as_text, clipping_reminder, instruction, reason }
+import ./advice { as_text, clipping_reminder, instruction, reason, repeat_notice }
 import ./canvas { PictureCanvas }
 import ./programs { Program, directions }
 import ./repair { Step }
@@ -19,7 +19,8 @@ pub view Changes(verdict: Verdict) {
   action copy_steps() {
     restart if running
 
-    was_copied = await Clipboard.write(as_text(verdict, @program))
+    was_copied =
+      await Clipboard.write(as_text(verdict, @program, last_time: session.progress.last_steps()))
     @notice = if was_copied { "Copied." } else { "This browser wouldn’t copy it." }
     await sleep(4s)
     @notice = ""
@@ -56,6 +57,9 @@ view StepRow(step: Step, number: Int) {
   <li>
     <div class="words">
       <h3>{instruction(step)}</h3>
+      if repeat_notice(step, session.progress.last_steps()) is some(notice) {
+        <p class="again">{notice}</p>
+      }
       <p>{reason(step)}</p>
       <p class="directions"><b>"In {@program.title}: "</b>{directions(step, @program)}</p>
     </div>

@@ -19,6 +19,12 @@ pub fn Progress.new(take description: Description) -> Progress {
 // The first round is number 1.
 pub fn Progress.round(self) -> Int { @earlier.size + 1 }
 
+// The changes that the previous round asked for.
+pub fn Progress.last_steps(self) -> [Step] {
+  last = @earlier.last() else return []
+  last.steps
+}
+
 // Returns false if one of the picks wasn't on offer. Those before it are still taken.
 fn Progress.answer(edit self, picks: [Sign?]) -> Bool {
   had = @inquiry.answers.size

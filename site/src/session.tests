@@ -114,6 +114,11 @@ test "the same kind of screen in another round is a new screen, whose heading ha
 
 fn round(tab: BrowserTab) -> List<Text> { tab.texts(css(".round")) }
 
+const asked_before =
+  "We asked for this last time, and it may not have taken. Check that the right layer is selected."
+
+fn notices(tab: BrowserTab) -> List<Text> { tab.texts(css(".changes .again")) }
+
 fn skip_question(tab: BrowserTab) {
   test_tabs.wait(1s)
   tab.click("I can’t tell")
@@ -153,7 +158,7 @@ test "a halo was hiding behind the short fills" {
   tab = in_round_two()
   pick_each(tab, [all_show, fringe, contained, fills_meet])
   expect heading(tab) == "1 more change should fix it" and tally(tab) == "1 of 45"
-  expect changes(tab) == ["Set the line art to Multiply"]
+  expect changes(tab) == ["Set the line art to Multiply"] and notices(tab) == []
   expect in_stack(tab, "Your stack", ".tags > *")
     == ["White, erased", "Normal", "Multiply", "Clipped", "Fills under the lines", "Normal"]
   expect color_in(tab, "[data-side=Before] canvas", beside_ear) == sky
@@ -163,6 +168,27 @@ test "a halo was hiding behind the short fills" {
   expect round(tab) == ["Round 3"] and tally(tab) == "2 of 2"
   pick_each(tab, [clean])
   expect heading(tab) == "That should have fixed it"
+}
+
+test "a step didn't take" {
+  set_time_limit(120s)
+  tab = in_round_two()
+  pick_each(tab, [all_show, fringe, contained, "There are gaps between the colors"])
+  expect tally(tab) == "10 of 45"
+  expect changes(tab) == ["Grow the flats until they run under the lines"]
+  expect notices(tab) == [asked_before]
+  tab.click("Copy the steps")
+  expect tab.copied() == """
+    1. Grow the flats until they run under the lines. On the flats, fill again with Refer Other Layers, and Area Scaling set to 2 or 3. {asked_before}
+
+    If it still looks wrong:
+    - If there’s any white on the line art’s layer, set it to Multiply.
+    - Make sure that your layers end up in the corrected stack’s order.
+
+    """
+
+  tab.click(made_them)
+  expect round(tab) == ["Round 3"] and tally(tab) == "20 of 20"
 }
 
 test "if she can't tell in a later round, it couldn't be narrowed down, and there's no going on" {
@@ -196,6 +222,39 @@ test "a scan hid sloppy fills" {
   pick_each(tab, [all_show, "The color runs past the line"])
   expect changes(tab) == ["Trim the flats back to the middle of the lines"]
   expect tally(tab) == "1 of 4"
+}
+
+test "a move undid her clipping, or wasn't made" {
+  set_time_limit(120s)
+  move = "Move the shadows to just under the line art"
+  only_around = "They’re only around the character"
+  tab = after_picking(
+    [clean, fills_meet],
+    form: "/?layers=lines.flats.shadows.background&order=known&told=lines_clear.lines_normal.flats_normal.shadows_multiply.shadows_clipped",
+  )
+  expect changes(tab) == [move]
+  tab.click(made_them)
+  expect tally(tab) == "3 of 3"
+  expect tab.texts(css(".choice")) == [contained, spilling, only_around]
+
+  pick_each(tab, [spilling])
+  expect changes(tab) == ["Clip the shadows to the flats"] and notices(tab) == []
+  expect in_stack(tab, "Your stack", "mark") == ["Not clipped"]
+
+  tab.back()
+  pick_each(tab, [only_around])
+  expect changes(tab) == [move] and notices(tab) == [asked_before]
+}
+
+test "a change is only compared with the round just before it" {
+  set_time_limit(120s)
+
+  // She missed round 1's clipping, and skipped round 2's questions on the shadows.
+  tab = open_tab("{her_fix}.changed.complete.fringe.unsure.unsure.fills_meet")
+  expect changes(tab) == ["Set the line art to Multiply"]
+  tab.click(made_them)
+  pick_each(tab, [clean, spilling])
+  expect changes(tab) == ["Clip the shadows to the flats"] and notices(tab) == []
 }
 
 test "a skipped question comes back" {
