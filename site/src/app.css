@@ -8,7 +8,7 @@
 }
 
 .top-bar b { font: 800 1.15rem var(--font-heading); }
-.round { margin-inline: auto -1rem; padding: 0.2rem 0.7rem; border-radius: 6px; background: var(--ink); color: var(--paper); font: 800 0.95rem/1.5 var(--font-heading); }
+.round { margin: 0 auto 0 0; padding: 0.2rem 0.7rem; border-radius: 6px; background: var(--ink); color: var(--paper); font: 800 0.95rem/1.5 var(--font-heading); }
 em { color: var(--fox); font-style: normal; }
 
 ol { display: flex; gap: 0.3rem; margin: 0; padding: 0; list-style: none; counter-reset: stage; }

@@ -1,5 +1,5 @@
 import test_tabs { css, open_tab }
-import ./page_helpers { her_picks }
+import ./page_helpers { her_picks, made_them }
 
 with test_tabs
 
@@ -18,11 +18,19 @@ test "each screen fits a phone, and a new one starts at its top" {
 
   expect not tab.overflows_horizontally(css("html"))
   expect tab.bounding_box(css(".top-bar")).y >= 0.0
+
+  tab.focus(made_them)
+  tab.click(made_them)
+  expect tab.is_visible("Round 2")
+  expect not tab.overflows_horizontally(css("html"))
+  expect tab.bounding_box(css(".top-bar")).y >= 0.0
 }
 
 test "clicking about at random breaks nothing" {
   set_time_limit(180s)
   open_tab("/?layers=lines.shadows.flats&picks=start.on_white.fringe").run_random_steps(30)
+  open_tab("/?layers=lines.flats&picks=start.on_white.fringe.gaps.changed.on_white")
+    .run_random_steps(30)
 }
 
 test "with every layer and no answers at all, everything is left in doubt" {
