@@ -9,7 +9,7 @@ pub spec fn is_mended(before: Stack, after: Stack) -> Bool {
   after.is_right() and has_same_art(before, after)
 }
 
-spec fn has_same_art(before: Stack, after: Stack) -> Bool {
+pub spec fn has_same_art(before: Stack, after: Stack) -> Bool {
   is_permutation(after.order.roles, before.order.roles)
     and after.settings.paper == before.settings.paper
 }
@@ -29,6 +29,8 @@ pub spec fn after_steps(stack: Stack, steps: [Step]) -> Stack {
 
 // Whether someone could have `after` once they've followed the steps, with one slip at most.
 pub spec fn could_end_as(stack: Stack, steps: [Step], after: Stack) -> Bool {
+  claim if result { has_same_art(stack, after) }
+
   after == after_steps(stack, steps) or is_slip(stack, steps, after)
 }
 

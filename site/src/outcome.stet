@@ -16,26 +16,27 @@ pub fn outcomes(steps: [Step], suspects: [Stack]) -> List<Stack> {
     every earlier in 0..later { result[earlier] != result[later] }
   }
 
-  var found = Set<Stack>()
-  for suspect in suspects { found.add(follow(steps, suspect)) }
-  for suspect in suspects { found.extend(slips(steps, suspect)) }
-  found.into_list()
+  done = suspects.map(suspect => follow(steps, suspect))
+  slipped = suspects.flat_map(suspect => slips(steps, suspect))
+  Set.of(done + slipped).into_list()
 }
 
 fn slips(steps: [Step], suspect: Stack) -> List<Stack> {
   claim every stack: Stack { result.has(stack) == is_slip(suspect, steps, stack) }
 
-  var found = List<Stack>()
-  for at in 0..steps.size { found.push(follow(steps[..at] + steps[at + 1..], suspect)) }
-  if not steps.any(step => step.change is :move(_, _)) { return found }
+  var found = List.filled_by(steps.size, at => follow(steps[..at] + steps[at + 1..], suspect))
 
   // In a painting program, a move can undo the clipping.
-  for role in [Role.shadows, Role.highlights] {
-    if not suspect.order.has(role) { continue }
-    var unclipped = follow(steps, suspect)
-    unclipped.settings.set_clipped(role, false)
-    found.push(unclipped)
+  if steps.any(step => step.change is :move(_, _)) {
+    done = follow(steps, suspect)
+    if suspect.order.has(:shadows) { found.push(unclipped(done, :shadows)) }
+    if suspect.order.has(:highlights) { found.push(unclipped(done, :highlights)) }
   }
 
   found
+}
+
+fn unclipped(take stack: Stack, role: Role) -> Stack {
+  stack.settings.set_clipped(role, false)
+  stack
 }

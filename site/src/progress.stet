@@ -1,6 +1,7 @@
 // Someone's way through the rounds: each asks its questions, and ends in changes to make.
-import ./description { Description }
-import ./inquiry { Answer, Inquiry }
+import ./description { Description, could_be, fits }
+import ./following { could_end_as, has_same_art }
+import ./inquiry { Answer, Inquiry, agree_with }
 import ./outcome { outcomes }
 import ./repair { Step }
 import ./sign { Sign }
@@ -11,8 +12,67 @@ import ./verdict { conclude }
 pub data Round { answers: List<Answer>, steps: List<Step> }
 
 pub type Progress { pub readonly earlier: List<Round>, pub readonly inquiry: Inquiry }
+  // The form gives the first round its candidates.
+  claim if @earlier.is_empty() {
+    @inquiry.candidates.value == @inquiry.description.candidates()
+      and every stack in @inquiry.candidates.value { fits(stack, @inquiry.description) }
+  }
+  // Whatever they could have by now is a candidate.
+  claim every files: List<Stack> {
+    if is_history(files, @inquiry.description, @earlier) {
+      @inquiry.candidates.value.has(files[@earlier.size])
+    }
+  }
+  claim every stack in @inquiry.candidates.value { has_told_art(stack, @inquiry.description) }
+  // The trail draws this round's answers from its candidates, and `go_on` keeps them as they are.
+  claim every answer in @inquiry.answers {
+    every choice in answer.question.choices { @inquiry.candidates.value.has(choice.stack) }
+  }
+
+// Whether the stack has the layers that they gave, and the line art as they said it was drawn.
+spec fn has_told_art(stack: Stack, form: Description) -> Bool {
+  is_permutation(stack.order.roles, form.order.roles)
+    and if form.setting(:paper) is some(paper) { paper.holds_in(stack.settings) }
+}
+
+// Whether `files` could be someone's stack at the start of each round, if they filled in the form
+// and answered truly, and slipped at most once in each list of changes.
+spec fn is_history(files: [Stack], form: Description, rounds: [Round]) -> Bool {
+  files.size == rounds.size + 1 and could_be(files[0], form) and every i, round in rounds {
+    agree_with(round.answers, files[i]) and could_end_as(files[i], round.steps, files[i + 1])
+  }
+}
+
+pub proof fn no_round_loses_the_real_stack(progress: Progress, files: List<Stack>) {
+  require is_history(files, progress.inquiry.description, progress.earlier)
+  require agree_with(progress.inquiry.answers, files[files.size - 1])
+  claim progress.inquiry.suspects.has(files[files.size - 1])
+  claim not progress.inquiry.was_look_overruled
+}
+
+proof fn outcomes_keep_told_art(steps: [Step], suspects: [Stack], form: Description) {
+  require every suspect in suspects { has_told_art(suspect, form) }
+  claim every stack in outcomes(steps, suspects) { has_told_art(stack, form) }
+
+  prove every before: Stack {
+    every after: Stack {
+      if has_told_art(before, form) and has_same_art(before, after) { has_told_art(after, form) }
+    }
+  }
+}
+
+// This takes nothing for granted about their answers, or that their stack was ever a candidate.
+pub proof fn no_round_loses_the_line_art(rounds: [Round], files: [Stack], count: Size) {
+  require count <= rounds.size < files.size
+  require every i, round in rounds { could_end_as(files[i], round.steps, files[i + 1]) }
+  claim has_same_art(files[0], files[count]) and files[count].order.has(:lines)
+
+  if count > 0 { no_round_loses_the_line_art(rounds, files, count - 1) }
+}
 
 pub fn Progress.new(take description: Description) -> Progress {
+  claim result.earlier.is_empty() and result.inquiry == Inquiry(description)
+
   Progress { earlier: [], inquiry: Inquiry(description) }
 }
 
@@ -27,6 +87,8 @@ pub fn Progress.last_steps(self) -> [Step] {
 
 // Returns false if one of the picks wasn't on offer. Those before it are still taken.
 fn Progress.answer(edit self, picks: [Sign?]) -> Bool {
+  claim @earlier == old @earlier and @inquiry == replay(old @inquiry, picks)
+
   had = @inquiry.answers.size
   @inquiry = replay(@inquiry, picks)
   @inquiry.answers.size - had == picks.size
@@ -34,11 +96,39 @@ fn Progress.answer(edit self, picks: [Sign?]) -> Bool {
 
 // Starts the next round. Returns false if there's a question left, or nothing to change.
 fn Progress.go_on(edit self) -> Bool {
+  spec was = old @inquiry
+  spec listed = conclude(was).repair.steps
+  claim result == (was.next_question() is none and not listed.is_empty())
+  claim @inquiry.description == was.description
+  claim if not result { identical(self, old self) }
+  claim if result {
+    @earlier == old @earlier + [Round { answers: was.answers, steps: listed }]
+      and @inquiry.answers.is_empty()
+      and @inquiry.suspects == outcomes(listed, was.suspects)
+      and @inquiry.candidates.value == @inquiry.suspects
+  }
+
   if @inquiry.next_question() is not none { return false }
   steps = conclude(@inquiry).repair.steps
   if steps.is_empty() { return false }
+  prove every suspect in @inquiry.suspects { @inquiry.candidates.value.has(suspect) }
+  proof outcomes_keep_told_art(steps, @inquiry.suspects, @inquiry.description)
   @earlier.push(Round { answers: @inquiry.answers, steps })
   @inquiry = Inquiry.among(outcomes(steps, @inquiry.suspects), @inquiry.description)
+  prove every files: List<Stack> {
+    if is_history(files, was.description, @earlier) {
+      @inquiry.candidates.value.has(files[@earlier.size])
+    }
+  } by {
+    last = @earlier.size - 1
+    if is_history(files, was.description, @earlier) {
+      so_far = files[..last + 1].list()
+      prove is_history(so_far, was.description, old @earlier)
+      prove was.candidates.value.has(so_far[last])
+      prove was.suspects.has(files[last]) and could_end_as(files[last], steps, files[last + 1])
+    }
+  }
+
   true
 }
 
@@ -55,6 +145,8 @@ pub fn Progress.picks(self) -> List<List<Sign?>> {
 // The first list of picks carries on with the present round, and each other list starts the next.
 // It stops at the first pick, or the first new round, that wasn't on offer.
 pub fn replay_rounds(take progress: Progress, rounds: [List<Sign?>]) -> Progress {
+  claim result.inquiry.description == old progress.inquiry.description
+
   for at, picks in rounds {
     if at > 0 and not progress.go_on() { break }
     if not progress.answer(picks) { break }
@@ -69,7 +161,7 @@ pub fn replay(take inquiry: Inquiry, picks: [Sign?]) -> Inquiry {
   spec taken = result.answers.size - earlier
   claim result.description == old inquiry.description
     and result.candidates == old inquiry.candidates
-  claim 0 <= taken <= picks.size
+  claim 0 <= taken <= picks.size and result.answers[..earlier] == old inquiry.answers
   claim every i in 0..taken {
     is_answer_of(result.answers[earlier + i], picks[i], result.candidates.value)
   }
