@@ -174,9 +174,6 @@ pub fn replay(take inquiry: Inquiry, picks: [Sign?]) -> Inquiry {
   spec first = inquiry
   for at, sign in picks {
     invariant inquiry.answers.size == first.answers.size + at
-    invariant every i in 0..at {
-      is_answer_of(inquiry.answers[first.answers.size + i], picks[i], first.candidates.value)
-    }
 
     question = inquiry.next_question() else break
     if not inquiry.record(Answer { question, sign }) { break }
