@@ -13,6 +13,7 @@ const screens = {
   "the first question": "?layers=lines.flats.background&picks=start",
   "a later question": "?layers=lines.flats.background&picks=start.complete.fringe",
   "the fix": "?layers=lines.flats.background&picks=start.complete.fringe.gaps",
+  "a later round": "?layers=lines.flats.background&picks=start.complete.fringe.gaps.changed",
 };
 
 // This runs in the page. It returns how many canvases there are, and those that didn't come back.

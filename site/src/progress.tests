@@ -59,7 +59,7 @@ fn answered_truly(take progress: Progress, real: Stack) -> Progress {
   progress
 }
 
-test "with true answers and a slip in any list, her stack stays possible and keeps its line art" (
+test "with true answers and a slip in any list, her stack stays possible" (
   roles: List<Role>,
   told: List<Setting>,
   is_order_known: Bool,
@@ -70,6 +70,9 @@ test "with true answers and a slip in any list, her stack stays possible and kee
   var progress = Progress(Description { order: order_from(roles), is_order_known, told })
   first = copy progress.inquiry.suspects[Int(pick) * 7919 % progress.inquiry.suspects.size]
   var real = copy first
+
+  // The tests of how far pictures differ cover these stacks, so no round may leave them.
+  known = Set.of(Description { order: first.order }.candidates())
   progress = answered_truly(progress, real)
   for slip in slips {
     words = instructions(progress)
@@ -79,9 +82,7 @@ test "with true answers and a slip in any list, her stack stays possible and kee
     expect progress.go_on()
     progress = answered_truly(progress, real)
     expect progress.inquiry.suspects.has(real) and not progress.inquiry.was_look_overruled
-    for stack in progress.inquiry.candidates.value {
-      expect stack.order.corrected() == first.order.corrected()
-    }
+    for stack in progress.inquiry.candidates.value { expect known.has(stack) }
   }
 }
 
