@@ -1,7 +1,7 @@
 // Someone's way through the rounds: each asks its questions, and ends in changes to make.
 import ./description { Description, could_be, fits }
 import ./following { could_end_as, has_same_art }
-import ./inquiry { Answer, Inquiry, agree_with }
+import ./inquiry { Answer, Inquiry, agree_with, keeps_the_real_stack }
 import ./outcome { outcomes }
 import ./repair { Step }
 import ./sign { Sign }
@@ -48,6 +48,11 @@ pub proof fn no_round_loses_the_real_stack(progress: Progress, files: List<Stack
   require agree_with(progress.inquiry.answers, files[files.size - 1])
   claim progress.inquiry.suspects.has(files[files.size - 1])
   claim not progress.inquiry.was_look_overruled
+
+  // It began the round as a candidate, and no true answer rules one out.
+  prove progress.inquiry.candidates.value.has(files[progress.earlier.size])
+
+  keeps_the_real_stack(progress.inquiry, files[progress.earlier.size])
 }
 
 proof fn outcomes_keep_told_art(steps: [Step], suspects: [Stack], form: Description) {
