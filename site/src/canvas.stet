@@ -2,7 +2,7 @@
 import browser
 import ./order { Role }
 import ./sample { Shot, draw_panel }
-import ./spot { Picture }
+import ./spot { Picture, lavender }
 import ./stack { Settings }
 
 live wide = draw_panel(:wide)
@@ -30,7 +30,7 @@ pub view LayerCanvas(role: Role, settings: Settings, width: Int = 144) {
     width={width}
     height={width * 3 / 4}
     aria-hidden="true"
-    on.mount={await keep_showing(element, :small, () => @small.render_layer(role, settings))}
+    on.mount={await keep_showing(element, :small, () => @small.render_layer(role, settings, lavender))}
   ></canvas>
 }
 

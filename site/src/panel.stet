@@ -41,8 +41,8 @@ pub fn Panel.render(self, picture: Picture) -> List<u8> {
   @bytes(@spots.map(spot => Paint { color: picture.color_of(spot) }))
 }
 
-pub fn Panel.render_layer(self, role: Role, settings: Settings) -> List<u8> {
-  @bytes(@spots.map(spot => spot.paint(role, settings)))
+pub fn Panel.render_layer(self, role: Role, settings: Settings, shade: Color) -> List<u8> {
+  @bytes(@spots.map(spot => spot.paint(role, settings, shade)))
 }
 
 // `paints` has the paint for each of `spots`.

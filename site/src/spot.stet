@@ -25,8 +25,10 @@ pub table Scenery | color: Color {
 }
 
 const ink = rgb(0x2b1d2e)
-const shade = rgb(0xb39ddb)
 const light = rgb(0xc49a4e)
+
+// The shadows' paint, unless someone gives their own.
+pub const lavender = rgb(0xb39ddb)
 
 pub data Spot {
   scenery: Scenery = :sky,
@@ -41,8 +43,8 @@ pub data Spot {
   is_lit: Bool = false,
 }
 
-// What the one layer holds here.
-pub fn Spot.paint(self, role: Role, settings: Settings) -> Paint {
+// What the one layer holds here, if the shadows are painted in `shade`.
+pub fn Spot.paint(self, role: Role, settings: Settings, shade: Color) -> Paint {
   match role {
     :lines => @line_paint(settings)
     :highlights => if @is_lit { Paint { color: light } } else { no_paint }
@@ -69,8 +71,8 @@ fn Spot.flat_paint(self, settings: Settings) -> Paint {
   if is_filled { Paint { color: hue.color } } else { no_paint }
 }
 
-// A stack as it's seen, perhaps with one layer's eye turned off.
-pub data Picture { stack: Stack, hidden: Role? = none }
+// A stack as it's seen, perhaps with one layer's eye turned off. `shade` is the shadows' paint.
+pub data Picture { stack: Stack, hidden: Role? = none, shade: Color = lavender }
 
 // Lays the layers on white paper, from the bottom up. A clipped layer is blended into its base
 // first, so it only shows where the base does, and it's hidden whenever the base is.
@@ -78,7 +80,7 @@ pub fn Picture.color_of(self, spot: Spot) -> Color {
   settings = @stack.settings
   var canvas = white, base = no_paint, base_blend = Blend.normal, has_base = false
   for role in reverse @stack.order.roles {
-    paint = if @hidden == role { no_paint } else { spot.paint(role, settings) }
+    paint = if @hidden == role { no_paint } else { spot.paint(role, settings, @shade) }
     if has_base and settings.is_clipped(role) {
       base.color = base.color.under(paint, settings.blend(role))
     } else {
@@ -93,14 +95,29 @@ pub fn Picture.color_of(self, spot: Spot) -> Color {
 // The claims about a repair say that it keeps `paper`. This is why that keeps the drawing.
 pub proof fn line_art_depends_only_on_paper(spot: Spot, before: Settings, after: Settings) {
   require before.paper == after.paper
-  claim spot.paint(:lines, before) == spot.paint(:lines, after)
+  claim every shade: Color {
+    spot.paint(:lines, before, shade) == spot.paint(:lines, after, shade)
+  }
+}
+
+// The color that someone picks is the shadows' paint, and changes no other layer.
+pub proof fn only_the_shadows_take_the_shade(spot: Spot, settings: Settings, shade: Color) {
+  claim if spot.is_shaded {
+    spot.paint(:shadows, settings, shade) == Paint { color: shade }
+  }
+
+  claim every role: Role {
+    if role != :shadows or not spot.is_shaded {
+      spot.paint(role, settings, shade) == spot.paint(role, settings, lavender)
+    }
+  }
 }
 
 // Away from the ink, a right stack has no spill off the character and no fringe on it.
-pub proof fn a_right_stack_looks_right(stack: Stack, spot: Spot) {
+pub proof fn a_right_stack_looks_right(stack: Stack, spot: Spot, shade: Color) {
   require stack.is_right() and stack.settings.line_blend != :screen and spot.ink == 0
 
-  spec color = Picture { stack }.color_of(spot)
+  spec color = Picture { stack, shade }.color_of(spot)
   spec behind = if stack.order.has(:background) { spot.scenery.color } else { white }
   claim if spot.hue is none or spot.is_outside { color == behind }
   claim if spot.hue is some(hue)

@@ -59,7 +59,7 @@ test "a clipped shadow follows whatever is below it" {
 }
 
 test "a clipped layer with nothing below it shows as if it weren't clipped" {
-  expect seen(shaded_sky, roles: [:lines, :flats, :shadows]) == shade
+  expect seen(shaded_sky, roles: [:lines, :flats, :shadows]) == lavender
 }
 
 test "hiding a base hides what's clipped to it" {
@@ -68,13 +68,24 @@ test "hiding a base hides what's clipped to it" {
   expect seen(line, hidden: :lines) == Hue.fur.color
 }
 
+test "her own shade is blended as lavender is, and the highlights keep their color" {
+  gray = rgb(0x808080)
+  expect Blend.all.map(blend => {
+    stack = stack_of(usual, settings: Settings { shadows: Effect { blend } })
+    Picture { stack, shade: gray }.color_of(shaded_fur)
+  }) == [gray, rgb(0x773a18), rgb(0xf7b998)]
+
+  lit_fur = Spot { hue: :fur, is_lit: true }
+  expect Picture { stack: stack_of(Role.all), shade: gray }.color_of(lit_fur) == rgb(0xfbc86f)
+}
+
 test "flats above the lines cover them" {
   expect seen(line, roles: [:flats, :lines]) == Hue.fur.color
 }
 
 // What the artist means to see where there's no ink: the flats with their shade and light on the
 // character, and only the background off it.
-fn as_meant(roles: [Role], spot: Spot) -> Color {
+fn as_meant(roles: [Role], spot: Spot, shade: Color) -> Color {
   behind = if roles.has(:background) { spot.scenery.color } else { white }
   hue = spot.hue else return behind
   if spot.is_outside { return behind }
@@ -89,13 +100,14 @@ fn as_meant(roles: [Role], spot: Spot) -> Color {
 
 test "every corrected stack has dark lines, no fringe beside them and no spill past them" {
   set_time_limit(120s)
+  shade = each(lavender, rgb(0xa07850), white, rgb(0x000000))
   spots = draw_panel(:wide).spots
   for roles in every_layer_set() {
     faulty = Description { order: order_of(roles) }.candidates()
     for stack in Set.of(faulty.map(stack => stack.corrected())) {
       for spot in spots {
-        color = Picture { stack }.color_of(spot)
-        if spot.ink == 0 { expect color == as_meant(roles, spot) }
+        color = Picture { stack, shade }.color_of(spot)
+        if spot.ink == 0 { expect color == as_meant(roles, spot, shade) }
         if spot.ink == 255 { expect color.brightness() <= ink.brightness() }
       }
     }
