@@ -1,5 +1,6 @@
 // Colors, and how a blend mode lays one over another. These are the formulas that painting
 // programs use.
+import codec
 import ./stack { Blend }
 
 pub data Color { red: u8, green: u8, blue: u8 }
@@ -13,6 +14,14 @@ pub const no_paint = Paint { color: white, alpha: 0 }
 
 pub fn rgb(hex: u32) -> Color {
   Color { red: u8.wrap(hex >> 16), green: u8.wrap(hex >> 8), blue: u8.wrap(hex) }
+}
+
+// Six hex digits, as in "b39ddb".
+pub fn Color.hex(self) -> Text { codec.hex([@red, @green, @blue]) }
+
+pub fn Color.from_hex(digits: Str) -> Color? {
+  [red, green, blue] = try codec.from_hex(digits) else return none
+  Color { red, green, blue }
 }
 
 pub fn Color.brightness(self) -> Int { Int(@red) + Int(@green) + Int(@blue) }

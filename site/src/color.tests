@@ -13,3 +13,8 @@ test "paint that's a fifth opaque goes a fifth of the way" {
 test "white on Multiply changes nothing" (below: Color, alpha: u8) {
   expect below.under(Paint { color: white, alpha }, :multiply) == below
 }
+
+test "a color is written as six hex digits, and read in either case" {
+  expect rgb(0x0a7800).hex() == "0a7800"
+  expect Color.from_hex(each("0a7800", "0A7800")) == rgb(0x0a7800)
+}

@@ -12,10 +12,12 @@ live visit = Query {
   layers: router.query("layers") else "",
   order: router.query("order") else "",
   told: router.query("told") else "",
+  shade: router.query("shade") else "",
   picks: router.query("picks") else "",
 }.visit()
 
 pub live description = @visit.description
+pub live shade = @visit.shade
 pub live has_started = not @visit.rounds.is_empty()
 
 // This is apart from `progress` so that the candidates are only worked out once.
@@ -35,14 +37,14 @@ live rounds = @progress.picks()
 
 fn address_of(visit: Visit) -> Href {
   query = visit.query()
-  "?layers={query.layers}&order={query.order}&told={query.told}&picks={query.picks}"
+  "?layers={query.layers}&order={query.order}&told={query.told}&shade={query.shade}&picks={query.picks}"
 }
 
 // Filling in the form takes the present address's place, so Back doesn't retrace each click.
 fn describe(change: fn(edit Description)) {
   var edited = @description
   change(edit edited)
-  router.replace(address_of(Visit { description: edited }))
+  router.replace(address_of(Visit { description: edited, shade: @shade }))
 }
 
 pub fn set_layer(role: Role, is_present: Bool) { describe(it => it.set_layer(role, is_present)) }
@@ -59,7 +61,9 @@ pub fn start_over() {
   router.push(address_of(Visit { description: Description.usual() }))
 }
 
-pub fn edit_layers() { router.push(address_of(Visit { description: @description })) }
+pub fn edit_layers() {
+  router.push(address_of(Visit { description: @description, shade: @shade }))
+}
 
 pub fn pick(sign: Sign?) {
   var picked = @rounds
@@ -87,5 +91,5 @@ pub fn go_back() {
 }
 
 fn go_to(take picked: List<List<Sign?>>) {
-  router.push(address_of(Visit { description: @description, rounds: picked }))
+  router.push(address_of(Visit { description: @description, shade: @shade, rounds: picked }))
 }

@@ -1,17 +1,26 @@
 // All that someone has entered. It's kept in the page's address, so that Back, a reload and a link
 // sent to a friend all work.
+import ./color { Color }
 import ./description { Description }
 import ./dial { Setting }
 import ./order { Order, Role }
 import ./progress { Progress, replay_rounds }
 import ./sign { Sign }
+import ./spot { lavender }
 
 // `rounds` has each round's picks, and is empty until the questions begin. A pick is none if they
-// couldn't tell.
-pub data Visit { description: Description, rounds: List<List<Sign?>> = [] }
+// couldn't tell. `shade` is their shadows' paint. It's kept out of the description, so that nothing
+// that narrows down their stack can see it.
+pub data Visit { description: Description, shade: Color = lavender, rounds: List<List<Sign?>> = [] }
 
 // A visit as the parameters of an address. A list has a dot between its words.
-pub data Query { layers: Text = "", order: Text = "", told: Text = "", picks: Text = "" }
+pub data Query {
+  layers: Text = "",
+  order: Text = "",
+  told: Text = "",
+  shade: Text = "",
+  picks: Text = "",
+}
 
 const known = "known"
 const unsure = "unsure"
@@ -23,6 +32,7 @@ pub fn Visit.query(self) -> Query {
     layers: @description.order.roles.map(role => role.name).join("."),
     order: if @description.is_order_known { known } else { unsure },
     told: @description.told.map(setting => setting.name).join("."),
+    shade: if @description.order.has(:shadows) { @shade.hex() } else { "" },
     picks: picks_text(@rounds),
   }
 }
@@ -39,6 +49,10 @@ fn picks_text(rounds: [List<Sign?>]) -> Text {
 
 // An address may have been cut short or edited, so this keeps whatever makes sense.
 pub fn Query.visit(self) -> Visit {
+  claim if Color.from_hex(@shade) is none or not result.description.order.has(:shadows) {
+    result.shade == lavender
+  }
+
   roles = @layers.split('.').list().filter_map(word => Role.from_name(word))
   order = Order.of(roles) else return Visit { description: Description.usual() }
   var description = Description { order, is_order_known: @order == known }
@@ -47,7 +61,16 @@ pub fn Query.visit(self) -> Visit {
     if order.has(setting.dial.role) { description.tell(setting.dial, setting) }
   }
 
-  Visit { description, rounds: read_rounds(@picks) }
+  shade = if order.has(:shadows) { Color.from_hex(@shade) else lavender } else { lavender }
+  Visit { description, shade, rounds: read_rounds(@picks) }
+}
+
+// The questions, tallies and changes follow from the description and the picks alone. So whatever
+// an address has for its color, even if that can't be read, they're the same.
+pub proof fn the_shade_changes_no_answer(query: Query, shade: Text) {
+  spec recolored = Query { ..query, shade }.visit()
+  claim recolored.description == query.visit().description
+  claim recolored.rounds == query.visit().rounds
 }
 
 fn read_rounds(text: Str) -> List<List<Sign?>> {

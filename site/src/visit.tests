@@ -1,3 +1,4 @@
+import ./color { rgb }
 import ./helpers { order_from, order_of }
 import ./inquiry { Inquiry }
 import ./progress { replay }
@@ -26,6 +27,7 @@ test "a visit reads back the same" (
   roles: List<Role>,
   is_order_known: Bool,
   told: List<Setting>,
+  shade: Color,
   rounds: List<List<Sign?>>,
 ) {
   var description = Description { order: order_from(roles), is_order_known }
@@ -33,8 +35,21 @@ test "a visit reads back the same" (
     if description.order.has(setting.dial.role) { description.tell(setting.dial, setting) }
   }
 
-  visit = Visit { description, rounds }
-  expect visit.query().visit() == visit
+  kept = if description.order.has(:shadows) { shade } else { lavender }
+  expect Visit { description, shade, rounds }.query().visit()
+    == Visit { description, shade: kept, rounds }
+}
+
+test "a color that can't be read gives lavender, and the rest is still followed" {
+  shade = each("", "mud", "a0785", "a078500", "a0785000", "a078", "+a0785", "a0785g", "é7850")
+  expect Query { layers: "lines.shadows.flats.background", shade, picks: "start.complete" }.visit()
+    == Visit { description: Description.usual(), shade: rgb(0xb39ddb), rounds: [[some(:complete)]] }
+}
+
+test "without shadows, a color is neither written nor read" {
+  description = Description { order: order_of([:lines, :flats]) }
+  expect Visit { description, shade: rgb(0xa07850) }.query().shade == ""
+  expect Query { layers: "lines.flats", shade: "a07850" }.visit().shade == lavender
 }
 
 test "an address with no usable layers starts afresh" {
