@@ -4,6 +4,7 @@ import ./canvas { PictureCanvas }
 import ./order { Role }
 import ./question { Question }
 import ./session
+import ./spot { lavender }
 import ./wording { caption, hint, prompt }
 
 pub view Asking(question: Question) {
@@ -28,7 +29,7 @@ pub view Asking(question: Question) {
         <li>
           <button class="plain choice" aria-label={words} on.click={session.pick(choice.sign)}>
             <PictureCanvas
-              picture={question.check.picture(choice.stack)}
+              picture={question.check.picture(choice.stack, lavender)}
               shot={question.check.topic.shot}
               label={words}
             />

@@ -178,7 +178,7 @@ test "every choice, and every answer in the trail, is drawn from its own stack" 
         expect_picture(
           tab,
           ".choices li:nth-child({i + 1}) canvas",
-          check.picture(choice.stack),
+          check.picture(choice.stack, lavender),
           fine[shot],
         )
       }
@@ -186,7 +186,12 @@ test "every choice, and every answer in the trail, is drawn from its own stack" 
       chosen =
         question.choices.first_where(choice => choice.sign == sign) else panic("It's not on offer.")
       tab.click(css("button[aria-label='{caption(check, chosen)}']"))
-      expect_picture(tab, ".trail li:last-child canvas", check.picture(chosen.stack), coarse[shot])
+      expect_picture(
+        tab,
+        ".trail li:last-child canvas",
+        check.picture(chosen.stack, lavender),
+        coarse[shot],
+      )
       expect inquiry.record(Answer { question, sign })
     }
   }

@@ -30,7 +30,9 @@ pub view LayerCanvas(role: Role, settings: Settings, width: Int = 144) {
     width={width}
     height={width * 3 / 4}
     aria-hidden="true"
-    on.mount={await keep_showing(element, :small, () => @small.render_layer(role, settings, lavender))}
+    on.mount={
+      await keep_showing(element, :small, () => @small.render_layer(role, settings, lavender))
+    }
   ></canvas>
 }
 

@@ -26,6 +26,13 @@ pub fn Color.from_hex(digits: Str) -> Color? {
 
 pub fn Color.brightness(self) -> Int { Int(@red) + Int(@green) + Int(@blue) }
 
+// Whether some channel is off by a tenth of its range, which anyone can see.
+pub fn Color.stands_out_from(self, other: Color) -> Bool {
+  is_far(@red, other.red) or is_far(@green, other.green) or is_far(@blue, other.blue)
+}
+
+fn is_far(a: u8, b: u8) -> Bool { 10 * (Int(a) - b).abs() >= 255 }
+
 // The color that results from laying `paint` on this one.
 pub fn Color.under(self, paint: Paint, blend: Blend) -> Color {
   claim if paint.alpha == 0 { result == self }

@@ -18,3 +18,9 @@ test "a color is written as six hex digits, and read in either case" {
   expect rgb(0x0a7800).hex() == "0a7800"
   expect Color.from_hex(each("0a7800", "0A7800")) == rgb(0x0a7800)
 }
+
+test "a color stands out once one channel is a tenth of its range away" {
+  gray = rgb(0x808080)
+  expect not gray.stands_out_from(rgb(each(0x999999, 0x676767)))
+  expect gray.stands_out_from(rgb(each(0x9a8080, 0x806680, 0x80809a)))
+}

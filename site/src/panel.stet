@@ -41,6 +41,15 @@ pub fn Panel.render(self, picture: Picture) -> List<u8> {
   @bytes(@spots.map(spot => Paint { color: picture.color_of(spot) }))
 }
 
+// Whether the two pictures plainly differ, on at least 2% of the pixels.
+pub fn Panel.tells_apart(self, a: Picture, b: Picture) -> Bool {
+  claim if result { @render(a) != @render(b) }
+
+  stands_out = @spots.map(spot => a.color_of(spot).stands_out_from(b.color_of(spot)))
+  area = @pixels.count(index => stands_out[index])
+  area > 0 and 50 * area >= @pixels.size
+}
+
 pub fn Panel.render_layer(self, role: Role, settings: Settings, shade: Color) -> List<u8> {
   @bytes(@spots.map(spot => spot.paint(role, settings, shade)))
 }

@@ -1,17 +1,21 @@
 // One question: what to look at, and the pictures to choose from.
+import ./color { Color }
 import ./order { Order, Role }
 import ./panel { Panel }
 import ./sample { shows, signs_can_be_seen }
 import ./sign { Sign, Topic }
-import ./spot { Picture }
+import ./spot { Picture, lavender }
 import ./stack { Stack }
 
 // Something to look at, perhaps after hiding a layer.
 pub data Check { topic: Topic, hidden: Role? = none }
 
-pub fn Check.picture(self, stack: Stack) -> Picture { Picture { stack, hidden: @hidden } }
+pub fn Check.picture(self, stack: Stack, shade: Color) -> Picture {
+  Picture { stack, hidden: @hidden, shade }
+}
 
-pub fn Check.sign_of(self, stack: Stack) -> Sign { @topic.sign_in(@picture(stack)) }
+// Signs are always read in lavender, so that someone's own color can't change the questions.
+pub fn Check.sign_of(self, stack: Stack) -> Sign { @topic.sign_in(@picture(stack, lavender)) }
 
 // The checks that could be made of these layers, in the order to make them. First come the looks
 // at the picture as it is. Then hiding a layer uncovers whatever it was in the way of.
@@ -110,12 +114,41 @@ pub spec fn is_first_with_its_look(check: Check, stacks: [Stack], at: Int) -> Bo
 
 pub fn Question.offers(self, sign: Sign) -> Bool { @choices.any(choice => choice.sign == sign) }
 
-pub proof fn no_two_pictures_are_identical(question: Question, panel: Panel, i: Size, j: Size) {
+// The color to paint the choices' shadows in. It's their own, unless that would make two of the
+// pictures look alike, as white does on Multiply.
+pub fn Question.shade_for(self, own: Color, panel: Panel) -> Color {
+  spec is_clear = every later, b in @choices {
+    every a in @choices[..later] {
+      panel.tells_apart(@check.picture(a.stack, own), @check.picture(b.stack, own))
+    }
+  }
+
+  claim result == if is_clear { own } else { lavender }
+
+  if own == lavender { return own }
+  pictures = @choices.map(choice => @check.picture(choice.stack, own))
+  for later, b in pictures {
+    if not pictures[..later].all(a => panel.tells_apart(a, b)) { return lavender }
+  }
+
+  own
+}
+
+pub proof fn no_two_pictures_are_identical(
+  question: Question,
+  own: Color,
+  panel: Panel,
+  i: Size,
+  j: Size,
+) {
   require shows(panel, question.check.topic) and i < j < question.choices.size
 
-  spec first = question.check.picture(question.choices[i].stack)
-  spec second = question.check.picture(question.choices[j].stack)
+  spec shade = question.shade_for(own, panel)
+  spec first = question.check.picture(question.choices[i].stack, shade)
+  spec second = question.check.picture(question.choices[j].stack, shade)
   claim panel.render(first) != panel.render(second)
 
-  signs_can_be_seen(panel, question.check.topic, first, second)
+  if shade == lavender {
+    signs_can_be_seen(panel, question.check.topic, first, second)
+  }
 }

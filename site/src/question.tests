@@ -1,4 +1,4 @@
-import ./color { Color }
+import ./color { Color, rgb, white }
 import ./description { Description }
 import ./helpers { every_layer_set, order_of, permutations, usual }
 import ./inquiry { Answer, Inquiry }
@@ -66,12 +66,45 @@ test "any two choices have different captions, and plainly differ on 2% of their
         expect percent_apart(
           panels[shot],
           counts[shot],
-          check.picture(a.stack),
-          check.picture(b.stack),
+          check.picture(a.stack, lavender),
+          check.picture(b.stack, lavender),
         ) >= 2
       }
     }
   }
+}
+
+// Whether every two of the question's pictures plainly differ on 2% of their pixels.
+fn is_clear_in(shade: Color, question: Question, panel: Panel, area_of: [Int]) -> Bool {
+  pictures = question.choices.map(choice => question.check.picture(choice.stack, shade))
+  for later, b in pictures {
+    if pictures[..later].any(a => percent_apart(panel, area_of, a, b) < 2) { return false }
+  }
+
+  true
+}
+
+test "a question keeps her color just when its pictures plainly differ in it" {
+  set_time_limit(300s)
+  own = rgb(each(0x000000, 0x404040, 0x808080, 0xa07850, 0xee7330, 0xfefefe, 0xffffff))
+  panels = Shot.all.map(draw_panel)
+  counts = panels.map(areas)
+  for question in questions_from(Inquiry(Description.usual())) {
+    shot = Int(question.check.topic.shot)
+    is_clear = is_clear_in(own, question, panels[shot], counts[shot])
+    expect question.shade_for(own, panels[shot]) == if is_clear { own } else { lavender }
+    expect is_clear or question.check.topic is :shadow_reach | :shadow_tone
+  }
+}
+
+test "white hides where shadows land, and black hides how they're blended" {
+  panel = draw_panel(:wide)
+  inquiry = replay(Inquiry(Description.usual()), [:complete, :fringe])
+  reach = inquiry.next_question() else panic("It gave up.")
+  tone = replay(inquiry, [:spilling]).next_question() else panic("It gave up.")
+  (black, gray) = (rgb(0x000000), rgb(0x808080))
+  expect [white, gray, black].map(own => reach.shade_for(own, panel)) == [lavender, gray, black]
+  expect [white, gray, black].map(own => tone.shade_for(own, panel)) == [lavender, gray, lavender]
 }
 
 // The spots that the test below counts, largest first, with their areas. To leave a spot out only
@@ -96,7 +129,7 @@ data Look { sign: Sign, colors: List<Color> }
 fn looks_of(check: Check, stacks: [Stack], spots: [(Spot, Int)]) -> Map<Look, Stack> {
   var looks = Map<Look, Stack>()
   for stack in stacks {
-    picture = check.picture(stack)
+    picture = check.picture(stack, lavender)
     colors = spots.map(((spot, _)) => picture.color_of(spot))
     _ = looks.get_or_insert(Look { sign: check.sign_of(stack), colors }, stack)
   }
@@ -158,6 +191,7 @@ test "a halo beside buried lines shows, even where the highlights light up the s
   expect (clean.sign, fringe.sign) == (:clean, :fringe)
 
   panel = draw_panel(:close_up)
-  (a, b) = (question.check.picture(clean.stack), question.check.picture(fringe.stack))
+  (a, b) =
+    (question.check.picture(clean.stack, lavender), question.check.picture(fringe.stack, lavender))
   expect percent_apart(panel, areas(panel), a, b) >= 2
 }
