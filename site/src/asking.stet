@@ -1,13 +1,14 @@
 // The screen for one question.
 import icons { Icon }
-import ./canvas { PictureCanvas }
+import ./canvas { PictureCanvas, shade_for }
 import ./order { Role }
 import ./question { Question }
 import ./session
-import ./spot { lavender }
 import ./wording { caption, hint, prompt }
 
 pub view Asking(question: Question) {
+  live shade = shade_for(question, session.shade)
+
   <section class="asking">
     if question.check.hidden is some(role) { <HideFirst role={role}/> }
     <hgroup>
@@ -23,13 +24,18 @@ pub view Asking(question: Question) {
         {hint(question.check.topic)}
       </p>
     </hgroup>
+    if @shade != session.shade {
+      <p class="alert">
+        "In your paint color, some of these pictures would look alike, so their shadows are lavender for this question."
+      </p>
+    }
     <ul class="choices" data-count={question.choices.size}>
       for choice in question.choices {
         words = caption(question.check, choice)
         <li>
           <button class="plain choice" aria-label={words} on.click={session.pick(choice.sign)}>
             <PictureCanvas
-              picture={question.check.picture(choice.stack, lavender)}
+              picture={question.check.picture(choice.stack, @shade)}
               shot={question.check.topic.shot}
               label={words}
             />

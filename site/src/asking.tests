@@ -8,6 +8,7 @@ import ./page_helpers {
 }
 import ./sample { Shot, draw_panel }
 import ./sign { Sign }
+import ./spot { lavender }
 
 with test_tabs
 

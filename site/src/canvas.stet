@@ -1,8 +1,10 @@
 // Shows the sample panel on a canvas.
 import browser
+import ./color { Color }
 import ./order { Role }
+import ./question { Question }
 import ./sample { Shot, draw_panel }
-import ./spot { Picture, lavender }
+import ./spot { Picture }
 import ./stack { Settings }
 
 live wide = draw_panel(:wide)
@@ -23,17 +25,24 @@ pub view PictureCanvas(picture: Picture, label: Str, shot: Shot = :wide, width: 
 }
 
 // One layer by itself, which is see-through wherever it has no paint.
-pub view LayerCanvas(role: Role, settings: Settings, width: Int = 144) {
+pub view LayerCanvas(role: Role, settings: Settings, shade: Color, width: Int = 144) {
   <canvas
     class="layer"
-    key={(role, settings)}
+    key={(role, settings, shade)}
     width={width}
     height={width * 3 / 4}
     aria-hidden="true"
-    on.mount={
-      await keep_showing(element, :small, () => @small.render_layer(role, settings, lavender))
-    }
+    on.mount={await keep_showing(element, :small, () => @small.render_layer(role, settings, shade))}
   ></canvas>
+}
+
+// The color that the question's shadows are painted in, for someone whose paint is `own`.
+pub fn shade_for(question: Question, own: Color) -> Color {
+  match question.check.topic.shot {
+    :wide => question.shade_for(own, @wide)
+    :close_up => question.shade_for(own, @close_up)
+    :small => question.shade_for(own, @small)
+  }
 }
 
 fn render(picture: Picture, shot: Shot) -> List<u8> {

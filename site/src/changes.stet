@@ -65,14 +65,14 @@ view StepRow(step: Step, number: Int) {
     </div>
     <div class="step-pictures">
       <PictureCanvas
-        picture={Picture { stack: step.before }}
+        picture={Picture { stack: step.before, shade: session.shade }}
         shot={shot_for(step)}
         width={280}
         label="Before change {number}"
       />
       <Icon name={icons.arrow_right}/>
       <PictureCanvas
-        picture={Picture { stack: step.after }}
+        picture={Picture { stack: step.after, shade: session.shade }}
         shot={shot_for(step)}
         width={280}
         label="After change {number}"

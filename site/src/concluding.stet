@@ -9,6 +9,7 @@ import ./repair { Repair, Step }
 import ./sample { Shot }
 import ./session
 import ./spot { Picture }
+import ./stack { Stack }
 import ./stack_list { StackList }
 import ./verdict { Doubt, Verdict }
 
@@ -84,8 +85,8 @@ view BeforeAndAfter(plan: Repair) {
   var zoom = Zoom()
 
   <div class="pair">
-    <Zoomed label="Before" picture={Picture { stack: plan.start }} zoom={edit @zoom}/>
-    <Zoomed label="After" picture={Picture { stack: plan.end }} zoom={edit @zoom}/>
+    <Zoomed label="Before" stack={plan.start} zoom={edit @zoom}/>
+    <Zoomed label="After" stack={plan.end} zoom={edit @zoom}/>
   </div>
 }
 
@@ -93,16 +94,14 @@ view Unchanged(plan: Repair) {
   var zoom = Zoom()
 
   <div class="pair stacks unchanged">
-    <Zoomed
-      label="Our fox in your stack"
-      picture={Picture { stack: plan.start }}
-      zoom={edit @zoom}
-    />
+    <Zoomed label="Our fox in your stack" stack={plan.start} zoom={edit @zoom}/>
     <StackList title="Your stack" stack={plan.start} plan={plan}/>
   </div>
 }
 
-view Zoomed(label: Str, picture: Picture, edit zoom: Zoom) {
+view Zoomed(label: Str, stack: Stack, edit zoom: Zoom) {
+  picture = Picture { stack, shade: session.shade }
+
   <figure data-side={label}>
     <Zoomable label={label} zoom={edit @zoom} most={4.0}>
       <PictureCanvas picture={picture} width={960} label="The sample panel: {label}"/>

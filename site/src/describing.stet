@@ -99,7 +99,11 @@ view OrderChoice() {
 
 view LayerRow(role: Role) {
   <div class="layer-row">
-    <LayerCanvas role={role} settings={session.description.assumed().settings}/>
+    <LayerCanvas
+      role={role}
+      settings={session.description.assumed().settings}
+      shade={session.shade}
+    />
     <div class="layer-name"><b>{role.title}</b><small>{purpose(role)}</small></div>
     <div class="dials">
       // No layers panel says where the fills end, so that's left to the pictures.
@@ -157,14 +161,14 @@ view Preview() {
       for role in Role.all {
         depth = @stack.order.roles.find(role) else continue
         <div class="pane" style.--depth="{depth}">
-          <LayerCanvas role={role} settings={@stack.settings} width={360}/>
+          <LayerCanvas role={role} settings={@stack.settings} shade={session.shade} width={360}/>
           <span>{role.title}</span>
         </div>
       }
     </div>
     <figure>
       <PictureCanvas
-        picture={Picture { stack: @stack }}
+        picture={Picture { stack: @stack, shade: session.shade }}
         shot={:small}
         width={480}
         label="The sample panel, stacked as you’ve described"

@@ -57,6 +57,10 @@ pub const shaded_side = (0.5625, 0.79)
 pub const sky = (0xbf, 0xe4, 0xf2)
 pub const shaded_sky = (0x86, 0x8c, 0xd0)
 pub const shaded_fur = (0xa7, 0x47, 0x29)
+pub const lavender_paint = (0xb3, 0x9d, 0xdb)
+
+// The usual form, with these six hex digits for the shadows' color.
+pub fn form_in(shade: Str) -> Text { "/?layers=lines.shadows.flats.background&shade={shade}" }
 
 // A place for each large spot of the panel. It's `margin` pixels inside the spot, so that shrinking
 // the picture doesn't mix in the colors around it.

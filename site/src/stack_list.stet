@@ -3,6 +3,7 @@ import ./canvas { LayerCanvas }
 import ./dial { dials_of }
 import ./order { Role }
 import ./repair { Repair }
+import ./session
 import ./stack { Stack }
 
 pub view StackList(title: Str, stack: Stack, plan: Repair, is_corrected: Bool = false) {
@@ -11,7 +12,7 @@ pub view StackList(title: Str, stack: Stack, plan: Repair, is_corrected: Bool = 
     <ol>
       for role in stack.order.roles {
         <li class.clipped={stack.settings.is_clipped(role)}>
-          <LayerCanvas role={role} settings={stack.settings}/>
+          <LayerCanvas role={role} settings={stack.settings} shade={session.shade}/>
           <div>
             <b>{role.title}</b>
             <div class="tags">

@@ -4,7 +4,6 @@ import ./canvas { PictureCanvas }
 import ./inquiry { Answer }
 import ./question { Choice }
 import ./session
-import ./spot { lavender }
 import ./wording { caption, title_of }
 
 pub view Trail() {
@@ -49,7 +48,7 @@ view AnswerButton(answer: Answer, on.choose) {
   <button class="plain" aria-label="Change: {title_of(check)}: {words}" on.click={on.choose()}>
     if choice is some(chosen) {
       <PictureCanvas
-        picture={check.picture(chosen.stack, lavender)}
+        picture={check.picture(chosen.stack, session.shade)}
         shot={check.topic.shot}
         width={144}
         label={words}
