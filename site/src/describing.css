@@ -30,13 +30,16 @@ h2 + p { margin-block: -0.4rem 0; }
   min-width: 0;
 }
 
+.layer-row:has(.shade) { grid-template-columns: 4.75rem minmax(6rem, 1fr) auto minmax(0, 21rem); }
+.shade input { width: 100%; }
+
 .layer-row > :global(canvas) { border: 1.5px solid var(--outline); background: var(--checks); }
 .layer-name { display: grid; }
 .layer-name small, .order-note small, figcaption { color: var(--muted-foreground); font-size: 0.85rem; }
 
 .dials { display: grid; grid-template-columns: repeat(2, minmax(0, 1fr)); gap: 0.5rem; }
 .dials:empty { display: none; }
-.dials label { gap: 0.1rem; font-size: 0.78rem; }
+.dials label, .shade { gap: 0.1rem; font-size: 0.78rem; }
 .dials select { width: 100%; font-size: 0.9rem; }
 .told select { border-color: var(--primary); font-weight: 700; }
 
@@ -94,6 +97,7 @@ figcaption { margin-top: 0.35rem; }
 
 @media (max-width: 46rem) {
   .layer-row { grid-template-columns: 3.5rem minmax(0, 1fr); }
+  .layer-row:has(.shade) { grid-template-columns: 3.5rem minmax(0, 1fr) auto; }
   .dials { grid-column: 1 / -1; }
   .extras legend { width: 100%; }
 }

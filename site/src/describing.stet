@@ -2,6 +2,7 @@
 import icons { Icon }
 import extra/sortable { Sortable }
 import ./canvas { LayerCanvas, PictureCanvas }
+import ./color { Color }
 import ./dial { Dial, Setting, dials_of }
 import ./order { Order, Role }
 import ./session
@@ -105,11 +106,23 @@ view LayerRow(role: Role) {
       shade={session.shade}
     />
     <div class="layer-name"><b>{role.title}</b><small>{purpose(role)}</small></div>
+    if role == :shadows { <ShadeField/> }
     <div class="dials">
       // No layers panel says where the fills end, so that's left to the pictures.
       for dial in dials_of(role) if dial != :edge { <DialField dial={dial}/> }
     </div>
   </div>
+}
+
+view ShadeField() {
+  fn choose(code: Str) {
+    session.set_shade(Color.from_hex(code.replace("#", "")) else return)
+  }
+
+  <label class="shade">
+    "Paint color"
+    <input type="color" value="#{session.shade.hex()}" on.input={choose(value)}/>
+  </label>
 }
 
 view DialField(dial: Dial) {

@@ -1,4 +1,7 @@
 import test_tabs { css, open_tab }
+import ./page_helpers {
+  color_in, her_picks, lavender_paint, made_them, pick_each, shaded_fur, shaded_side, shaded_tail,
+}
 
 with test_tabs
 
@@ -89,4 +92,71 @@ test "at 1280 by 800, the usual rows and the way on all show without scrolling" 
   expect rows(tab).size == 4 and tab.bounding_box(css(".cover")).y >= 0.0
   expect list.y + list.height <= bar.y
   expect bar.y + bar.height <= 800.0
+}
+
+const preview = ".preview canvas.picture"
+
+test "the color that she picks paints the shadows' thumbnail and the preview, but not the cover" {
+  set_time_limit(120s)
+  tab = open_tab("/")
+  expect tab.value("Paint color") == "#b39ddb" and color_in(tab, preview, shaded_side) == shaded_fur
+  tab.type("Paint color", "#808080")
+  expect color_in(tab, ".layer-row:has(.shade) canvas", shaded_tail) == (0x80, 0x80, 0x80)
+  expect tab.texts(css(".layer-row:has(.shade) b")) == ["Shadows"]
+  expect color_in(tab, preview, shaded_side) == (0x77, 0x3a, 0x18)
+  expect color_in(tab, ".strip figure:last-child canvas", shaded_side) == lavender_paint
+}
+
+// Besides phones, these are the narrowest windows of the two wider layouts.
+test "the picker fits in its row, clear of the layer's name" {
+  set_time_limit(120s)
+  tab = open_tab("/")
+  for width in [360, 390, 737, 1089] {
+    tab.resize(width, 800)
+    row = tab.bounding_box(css(".layer-row:has(.shade)"))
+    name = tab.bounding_box(css(".layer-row:has(.shade) b"))
+    picker = tab.bounding_box(css(".shade"))
+    expect not tab.overflows_horizontally(css("html"))
+    expect name.x + name.width <= picker.x and picker.x + picker.width <= row.x + row.width
+  }
+}
+
+test "her color lasts through the rest of the form, and Back to it" {
+  set_time_limit(120s)
+  tab = open_tab("/")
+  tab.type("Shadows: Blend mode", "Normal")
+  tab.type("Paint color", "#a07850")
+  expect tab.value("Shadows: Blend mode") == "shadows_normal"
+  tab.type("Shadows: Clipping", "Clipped")
+  tab.click(css("label", text: "Highlights"))
+  tab.click("My layers are in the order below")
+  tab.reload()
+  expect tab.value("Paint color") == "#a07850"
+
+  tab.click("Show me the pictures")
+  tab.back()
+  expect tab.value("Paint color") == "#a07850"
+  tab.forward()
+  tab.click("Back")
+  expect tab.value("Paint color") == "#a07850"
+}
+
+test "her color lasts into round 2 and back to her layers, until she unticks Shadows" {
+  set_time_limit(120s)
+  tab = open_tab("/")
+  tab.type("Paint color", "#a07850")
+  tab.click("Show me the pictures")
+  pick_each(tab, her_picks)
+  tab.click(made_them)
+  tab.reload()
+  expect tab.texts(css(".tally")) == ["45 of 45 possible stacks still fit"]
+  expect color_in(tab, ".choice[aria-label='{her_picks[0]}'] canvas", shaded_side)
+    == (0x95, 0x36, 0x0f)
+
+  tab.click("Change your layers")
+  expect tab.value("Paint color") == "#a07850"
+  tab.click(css(".extras label", text: "Shadows"))
+  expect not tab.is_visible("Paint color")
+  tab.click(css(".extras label", text: "Shadows"))
+  expect tab.value("Paint color") == "#b39ddb" and color_in(tab, preview, shaded_side) == shaded_fur
 }

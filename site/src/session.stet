@@ -1,5 +1,6 @@
 // The page's state, all of which follows from its address.
 import router
+import ./color { Color }
 import ./description { Description }
 import ./dial { Dial, Setting }
 import ./order { Order, Role }
@@ -54,6 +55,10 @@ pub fn tell(dial: Dial, setting: Setting?) { describe(it => it.tell(dial, settin
 pub fn set_order(order: Order) { describe(it => it.set_order(order)) }
 
 pub fn forget_order() { describe(it => it.forget_order()) }
+
+pub fn set_shade(color: Color) {
+  router.replace(address_of(Visit { description: @description, shade: color }))
+}
 
 pub fn start() { go_to([[]]) }
 
