@@ -49,9 +49,18 @@ pub view Asking(question: Question) {
         <Icon name={icons.arrow_left}/>"Back"
       </button>
       <button class="inked" on.click={session.pick(none)}>"I can’t tell"</button>
-      <small>
-        "If none is close, a setting that you gave us may be off. Try changing it to “Not sure”."
-      </small>
+      if session.progress.round() == 1 {
+        <small>
+          "If none is close, a setting that you gave us may be off. Try changing it to “Not sure”."
+        </small>
+      } else {
+        <button class="inked" on.click={session.start_over()}>
+          <Icon name={icons.rotate_ccw}/>"Start over"
+        </button>
+        <small>
+          "If none is close, your file may have changed in a way that we didn’t expect. Start over, and describe it as it is now."
+        </small>
+      }
     </footer>
   </section>
 }

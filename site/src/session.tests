@@ -1,8 +1,8 @@
 // Going from round to round, as she sees it on the page.
 import test_tabs { BrowserTab, css, open_tab }
 import ./page_helpers {
-  after_picking, beside_ear, changes, color_in, expect_no_changes, heading, her_picks, in_stack,
-  made_them, out_of_sight, pick_each, shaded_sky, sky,
+  after_picking, beside_ear, changes, color_in, expect_no_changes, form_in, heading, her_picks,
+  in_stack, made_them, out_of_sight, pick_each, shaded_side, shaded_sky, sky,
 }
 
 with test_tabs
@@ -141,6 +141,41 @@ test "each later screen shows its round, and its questions are about her file as
   }
 
   expect round(tab) == ["Round 2"]
+}
+
+fn footer(tab: BrowserTab) -> List<Text> { tab.texts(css(".asking footer > *")) }
+
+test "if no picture is close, round 1 points to the form, and later rounds to starting over" {
+  set_time_limit(120s)
+  tab = after_picking(her_picks[..3], form: form_in("808080"))
+  expect footer(tab) == [
+    "Back",
+    "I can’t tell",
+    "If none is close, a setting that you gave us may be off. Try changing it to “Not sure”.",
+  ]
+
+  for later in ["changed", "changed.complete.fringe.contained.fills_meet.changed"] {
+    tab.visit("{her_fix}.{later}")
+    expect footer(tab) == [
+      "Back",
+      "I can’t tell",
+      "Start over",
+      "If none is close, your file may have changed in a way that we didn’t expect. Start over, and describe it as it is now.",
+    ]
+  }
+}
+
+test "Start over in round 2 forgets her color, and the browser's Back returns to it" {
+  set_time_limit(120s)
+  tab = after_picking(her_picks, form: form_in("a07850"))
+  tab.click(made_them)
+  tab.click("Start over")
+  expect tab.texts(css(".layer-name b")) == ["Line art", "Shadows", "Flats", "Background"]
+  expect tab.value("Paint color") == "#b39ddb"
+
+  tab.back()
+  expect round(tab) == ["Round 2"] and tally(tab) == "45 of 45"
+  expect color_in(tab, ".choice[aria-label='{all_show}'] canvas", shaded_side) == (0x95, 0x36, 0x0f)
 }
 
 test "it worked" {
