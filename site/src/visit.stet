@@ -53,16 +53,10 @@ pub fn Query.visit(self) -> Visit {
     result.shade == lavender
   }
 
-  roles = @layers.split('.').list().filter_map(word => Role.from_name(word))
-  order = Order.of(roles) else return Visit { description: Description.usual() }
-  var description = Description { order, is_order_known: @order == known }
-  for word in @told.split('.') {
-    setting = Setting.from_name(word) else continue
-    if order.has(setting.dial.role) { description.tell(setting.dial, setting) }
-  }
-
-  shade = if order.has(:shadows) { Color.from_hex(@shade) else lavender } else { lavender }
-  Visit { description, shade, rounds: read_rounds(@picks) }
+  description = read_description(@layers, @order, @told)
+    else return Visit { description: Description.usual() }
+  shade = if description.order.has(:shadows) { Color.from_hex(@shade) } else { none }
+  Visit { description, shade: shade else lavender, rounds: read_rounds(@picks) }
 }
 
 // The questions, tallies and changes follow from the description and the picks alone. So whatever
@@ -71,6 +65,17 @@ pub proof fn the_shade_changes_no_answer(query: Query, shade: Text) {
   spec recolored = Query { ..query, shade }.visit()
   claim recolored.description == query.visit().description
   claim recolored.rounds == query.visit().rounds
+}
+
+fn read_description(layers: Str, certainty: Str, told: Str) -> Description? {
+  order = try Order.of(layers.split('.').list().filter_map(word => Role.from_name(word)))
+  var description = Description { order, is_order_known: certainty == known }
+  for word in told.split('.') {
+    setting = Setting.from_name(word) else continue
+    if order.has(setting.dial.role) { description.tell(setting.dial, setting) }
+  }
+
+  description
 }
 
 fn read_rounds(text: Str) -> List<List<Sign?>> {
