@@ -164,7 +164,8 @@ fn too_alike(check: Check, stacks: [Stack], panel: Panel) -> (Stack, Stack)? {
 }
 
 // A question's choices are stacks of the same layers with different signs. So this covers every
-// question, whatever was told, picked or skipped on the way to it.
+// question, whatever was told, picked or skipped on the way to it. Shaded spots only count for the
+// questions about shadows, so it also shows that no other question falls back to lavender.
 test "any two stacks that could be choices plainly differ on 2% of their pixels" {
   set_time_limit(300s)
   panels = Shot.all.map(draw_panel)
