@@ -61,3 +61,76 @@ Addresses below go after the page's own. `USUAL` stands for `?layers=lines.shado
    - README.md's limit on white paper is real. With flats on Multiply, over clipped shadows, over a
      scan on Normal, the one change is "Move the line art to the top", which hides all her color:
      `?layers=lines.shadows.flats&picks=start.on_white.clean.spilling.darker.fills_meet.unseen`.
+
+## 2027-01-09, a second review, at 2c25c79
+
+The first review followed someone who makes just the numbered changes. This one follows her when she
+also does what else the page says. `USUAL` is as above, and the color is lavender unless it's given.
+
+### What I tried
+
+- **In tests that aren't committed:** every stack of every set of layers, taken through the rounds
+  with true answers. She obeyed the clipping reminder, with her order given and not, or acted on the
+  first doubt, or on all of them. Acting on all of them never went wrong.
+- README.md says that some sets of layers end with a fault that's only under "If it still looks
+  wrong". With no order given, that plainly changes 3% of the picture at most, so I haven't listed it.
+- **In Chromium, on the released site:** each address below, the form by keyboard alone, the browser's
+  own color picker with Escape, memory over 800 changes of color, and scrolling and focus on a phone,
+  upright and sideways. Also dark mode, the clipboard, and the saved program with two tabs, with
+  damaged storage and with none. None of that went wrong. With five layers and mostly "I can't
+  tell", round 2 had up to 82,944 stacks, and no step took over two seconds.
+
+### Bug
+
+**1. Obeying the clipping reminder can lose her stack, and end in "That should have fixed it" while
+the fringe is still there.**
+
+- **Input.** From the top, she has Background, Highlights, Line art and Flats, and gives that order.
+  The line art has a halo ("White, erased") and is on Normal. The highlights are on Multiply, and
+  aren't clipped. She's "Not sure" of every setting, answers truly, and gets four changes:
+  `?layers=background.highlights.lines.flats&order=known&picks=start.on_white.fringe.spilling.darker`.
+  She makes all four. Just above the button, the page says "Afterwards, check that the highlights
+  are clipped to the flats". They aren't, so she clips them, goes on, and answers truly again. That
+  adds `.changed.complete.fringe.contained.fills_meet.lighter` to the address.
+- **Right answer.** "Set the line art to Multiply", since the halo is all that's left. README.md
+  says that "if you answer truly, and slip at most once in each list of changes, your stack is still
+  possible in every round", and she hasn't slipped at all. It goes on to leave out "anything else",
+  but the reminder is given to everyone, with no "if", and is copied with the steps.
+- **What it did.** It says "That should have fixed it", with no change and no doubt, though she has
+  just picked "A pale fringe runs along the line". It also warns that her answers disagree, and all
+  of them were true.
+- **It happens with the usual four layers too,** to 22 of the 5,184 stacks when no order is given.
+  - 21 aren't offered their look. With Flats, Shadows, Line art, Background, and unclipped shadows
+    on Screen, she clips them as told, and round 2 has no "They stay on the character":
+    `USUAL&picks=start.lines_buried.clean.behind.lighter.fills_meet.lines_on_scenery.changed.lines_buried`.
+  - One is called fixed, with no doubt, while the flats cover the fox's face. It starts as Shadows,
+    Line art, Background, Flats, with white paper, short fills, and unclipped shadows on Screen:
+    `USUAL&picks=start.lines_on_white.unseen.unseen.spilling.lighter.changed.complete.fringe.contained.darker.gaps.changed.clean.fills_meet`.
+- **It can also go on forever,** if she can only do part of what the reminder says. She has Line art,
+  Flats, Shadows, Highlights, with nothing clipped, and gives no order. After the one move, she clips
+  the shadows, but can't clip the highlights, which are still at the bottom. Every later round says
+  "Move the line art to the top", where it already is, and none mentions the order of the highlights:
+  `?layers=lines.highlights.shadows.flats&picks=start.on_white.clean.behind.unseen.fills_meet.changed.contained.darker.unseen.changed.contained.unseen`.
+- The ticket for later rounds (3d77949) lists a round's candidates exactly, and the page follows that
+  list. So the owner may have to choose between it and that ticket's first "Must hold".
+
+### For the owner to decide
+
+1. **Acting on just one doubt can end in a false "That should have fixed it".** README.md names this
+   gap, but the page doesn't, and shows the doubts on the same screen as "I've made these changes".
+   Of the usual 5,184 stacks, acting on each list's first doubt has 66 called fixed with a fault that
+   no doubt covers, and 137 not offered their look. For example, she has Background, Shadows, Line
+   art, Flats, with white paper on Multiply and clipped shadows on Normal. She makes both changes,
+   and puts the order right as the first doubt says. Her shadows are now solid paint, and round 2
+   never asks about their color:
+   `USUAL&picks=start.scenery_only.unseen.on_white.clean.spilling.darker.changed.complete.contained`.
+2. **One move that unclips both the shadows and the highlights counts as two slips.** With Line art,
+   Highlights, Shadows, Background, Flats, both are clipped to the background, and the one change is
+   to move the flats. If that unclips both, round 2 has no "They spill past the character" for her
+   highlights:
+   `?layers=lines.highlights.shadows.flats.background&picks=start.lines_on_scenery.spilling.darker.spilling.lighter.spilling.clean.unseen.unseen.changed.complete.spilling`.
+3. **Some ordinary paint colors are swapped for lavender, with a note.** The ticket wants her color
+   in the questions, and SPEC.md only rules out pictures that are identical. Of the 571 questions that
+   round 1 can ask about the usual layers with no "I can't tell", #404040 loses 50 and the pale lilac
+   #E6D7F0 loses 24, as in `USUAL&shade=e6d7f0&picks=start.complete.fringe`. The five grays that I
+   tried from #606060 to #D0D0D0 lose none, and nor does #A07850.
