@@ -336,3 +336,63 @@ test "with nothing to ask, a round goes straight to its end, and Back reopens th
   tab.click("Back")
   expect heading(tab) == "1 change should fix it"
 }
+
+const lighter = "They lighten it, and it shows through"
+const unseen = "They hardly show, or not at all"
+const five_layers = "/?layers=lines.highlights.shadows.background.flats"
+
+fn warnings_and_doubts(tab: BrowserTab) -> List<Text> { tab.texts(css(".alert, .doubts")) }
+
+test "she clips her highlights as reminded, and her halo is still found" {
+  set_time_limit(120s)
+  tab = open_tab(
+    "/?layers=background.highlights.lines.flats&order=known&picks=start.on_white.fringe.spilling.darker"
+  )
+  expect heading(tab) == "4 changes should fix it" and tab.count(css(".reminder")) == 1
+  tab.click(made_them)
+  pick_each(tab, [all_show, fringe, contained, lighter, fills_meet])
+  expect changes(tab) == ["Set the line art to Multiply"] and warnings_and_doubts(tab) == []
+
+  tab.click(made_them)
+  pick_each(tab, [clean])
+  expect heading(tab) == "That should have fixed it" and round(tab) == ["Round 3"]
+}
+
+test "she clips her shadows as reminded, and is offered their look" {
+  set_time_limit(120s)
+  tab = open_tab(
+    "/?layers=flats.shadows.lines.background&picks=start.lines_buried.clean.behind.lighter.fills_meet.lines_on_scenery"
+  )
+  expect heading(tab) == "2 changes should fix it"
+  tab.click(made_them)
+  pick_each(tab, ["The lines are thin or gone"])
+  expect tab.texts(css(".choice")).has(contained)
+  pick_each(tab, [contained, darker])
+  expect changes(tab) == ["Move the line art to the top"]
+}
+
+test "she can only clip her shadows, and isn't asked for the same move for ever" {
+  set_time_limit(120s)
+  tab = open_tab(
+    "/?layers=lines.flats.shadows.highlights&picks=start.on_white.clean.behind.unseen.fills_meet"
+  )
+  expect heading(tab) == "1 change should fix it"
+  tab.click(made_them)
+  pick_each(tab, [contained, darker, unseen])
+  expect changes(tab) == ["Move the line art to the top"]
+
+  tab.click(made_them)
+  pick_each(tab, [contained, unseen])
+  expect changes(tab).first() == "Move the highlights to just under the line art"
+}
+
+test "one move unclips both her shadows and her highlights" {
+  set_time_limit(120s)
+  tab = open_tab(
+    "{five_layers}&picks=start.lines_on_scenery.spilling.darker.spilling.lighter.spilling.clean.unseen.unseen"
+  )
+  expect heading(tab) == "1 change should fix it"
+  tab.click(made_them)
+  pick_each(tab, [all_show, spilling, spilling])
+  expect changes(tab) == ["Clip the shadows to the flats", "Clip the highlights to the flats"]
+}
