@@ -52,3 +52,19 @@ pub fn after_slipping(instructions: [Text], stack: Stack) -> List<Stack> {
 
   files
 }
+
+// Her file after each thing that she or her program could do to its clipping.
+pub fn after_reclipping(instructions: [Text], stack: Stack) -> List<Stack> {
+  if not instructions.any(words => words.starts_with("Move")) { return [stack] }
+  [(true, true), (true, false), (false, true), (false, false)].map(((shadows, highlights)) => {
+    var file = stack
+    if file.order.has(:shadows) { file.settings.shadows.is_clipped = shadows }
+    if file.order.has(:highlights) { file.settings.highlights.is_clipped = highlights }
+    file
+  })
+}
+
+// Her file once she has clipped all that the reminder names, if there is one.
+pub fn after_obeying(instructions: [Text], stack: Stack) -> Stack {
+  after_reclipping(instructions, stack)[0]
+}

@@ -27,22 +27,45 @@ pub spec fn after_steps(stack: Stack, steps: [Step]) -> Stack {
   }
 }
 
-// Whether someone could have `after` once they've followed the steps, with one slip at most.
+// Whether someone could have `after` once they've followed the steps, with one slip at most, and
+// done whatever they like about the clipping reminder.
 pub spec fn could_end_as(stack: Stack, steps: [Step], after: Stack) -> Bool {
   claim if result { has_same_art(stack, after) }
 
+  any made: Stack { could_make(stack, steps, made) and could_reclip(made, steps, after) }
+}
+
+pub spec fn could_make(stack: Stack, steps: [Step], after: Stack) -> Bool {
   after == after_steps(stack, steps) or is_slip(stack, steps, after)
 }
 
 // A slip is a step that's left out, or else clipping that's lost to a move.
 pub spec fn is_slip(stack: Stack, steps: [Step], after: Stack) -> Bool {
   done = after_steps(stack, steps)
-  has_move = any step in steps { step.change is :move(_, _) }
   (any at in 0..steps.size { after == after_steps(stack, steps[..at] + steps[at + 1..]) })
-    or (has_move and any lost in [Setting.shadows_unclipped, Setting.light_unclipped] {
+    or (has_move(steps) and any lost in [Setting.shadows_unclipped, Setting.light_unclipped] {
       stack.order.has(lost.dial.role)
         and after == Stack { ..done, settings: lost.applied_to(done.settings) }
     })
+}
+
+// The reminder comes with any move. Whichever of the shadows and the highlights they have may then
+// end up clipped or not.
+pub spec fn could_reclip(stack: Stack, steps: [Step], after: Stack) -> Bool {
+  var settings = stack.settings
+  if has_move(steps) and stack.order.has(:shadows) {
+    settings.shadows.is_clipped = after.settings.shadows.is_clipped
+  }
+
+  if has_move(steps) and stack.order.has(:highlights) {
+    settings.highlights.is_clipped = after.settings.highlights.is_clipped
+  }
+
+  after == Stack { ..stack, settings }
+}
+
+spec fn has_move(steps: [Step]) -> Bool {
+  any step in steps { step.change is :move(_, _) }
 }
 
 // Whether white paper has come up from under the flats, and is left on Normal to hide them.

@@ -1,5 +1,5 @@
 import ./advice { instruction }
-import ./colorist { after_doing, after_slipping }
+import ./colorist { after_doing, after_reclipping, after_slipping }
 import ./helpers { order_from, stack_of, usual }
 import ./repair { repair }
 import ./stack { Effect, Settings }
@@ -18,16 +18,19 @@ test "every stack with all the changes made comes before any slip, and growing d
   ]
 }
 
-test "a move may be left out, or may unclip the shadows or the highlights" {
+test "a move may be left out, or may unclip the shadows or the highlights, and then any mix" {
   stack = stack_of([:highlights, :lines, :shadows, :flats])
   right: List<Role> = [:lines, :highlights, :shadows, :flats]
+  stray = Effect { blend: :screen, is_clipped: false }
   expect outcomes(repair(stack).steps, [stack]) == [
     stack_of(right),
     stack,
     stack_of(right, settings: Settings { shadows: spilled }),
-    stack_of(right, settings: Settings {
-      highlights: Effect { blend: :screen, is_clipped: false },
-    }),
+    stack_of(right, settings: Settings { highlights: stray }),
+    Stack { ..stack, settings: Settings { shadows: spilled } },
+    stack_of(right, settings: Settings { shadows: spilled, highlights: stray }),
+    Stack { ..stack, settings: Settings { highlights: stray } },
+    Stack { ..stack, settings: Settings { shadows: spilled, highlights: stray } },
   ]
 }
 
@@ -55,5 +58,9 @@ test "the outcomes, and their order, agree with someone who goes by the words" (
     if not expected.has(stack) { expected.push(stack) }
   }
 
-  expect outcomes(steps, suspects) == expected
+  // The order of those that come after them is left open.
+  all = Set.of(expected.flat_map(stack => after_reclipping(instructions, stack)))
+  found = outcomes(steps, suspects)
+  expect found[..expected.size] == expected
+  expect found.size == all.size and Set.of(found).same_as(all)
 }

@@ -1,7 +1,7 @@
 import ./advice { instruction }
-import ./colorist { after_doing, after_slipping }
+import ./colorist { after_doing, after_obeying, after_reclipping, after_slipping }
 import ./dial { Setting }
-import ./helpers { order_from }
+import ./helpers { order_from, order_of, permutations, usual }
 import ./order { Role }
 
 const hers: List<Sign?> = [:complete, :fringe, :spilling, :darker, :gaps, :spilling]
@@ -59,12 +59,12 @@ fn answered_truly(take progress: Progress, real: Stack) -> Progress {
   progress
 }
 
-test "with true answers and a slip in any list, her stack stays possible" (
+test "with true answers, a slip in any list and any clipping, her stack stays possible" (
   roles: List<Role>,
   told: List<Setting>,
   is_order_known: Bool,
   pick: u16,
-  slips: List<u8>,
+  lists: List<(u8, u8)>,
 ) {
   set_time_limit(120s)
   var progress = Progress(Description { order: order_from(roles), is_order_known, told })
@@ -74,11 +74,12 @@ test "with true answers and a slip in any list, her stack stays possible" (
   // The tests of how far pictures differ cover these stacks, so no round may leave them.
   known = Set.of(Description { order: first.order }.candidates())
   progress = answered_truly(progress, real)
-  for slip in slips {
+  for (slip, clipping) in lists {
     words = instructions(progress)
     if words.is_empty() { break }
     files = after_slipping(words, real) + [after_doing(words, real)]
-    real = files[Int(slip) % files.size]
+    reclipped = after_reclipping(words, files[Int(slip) % files.size])
+    real = reclipped[Int(clipping) % reclipped.size]
     expect progress.go_on()
     progress = answered_truly(progress, real)
     expect progress.inquiry.suspects.has(real) and not progress.inquiry.was_look_overruled
@@ -87,13 +88,14 @@ test "with true answers and a slip in any list, her stack stays possible" (
 }
 
 // Takes everyone who has one of these files through the rounds, with true answers and no slips.
-// Returns how many lists of changes each was given, and the file that she was left with.
-fn see_through(progress: Progress, files: [Stack]) -> List<(Int, Stack)> {
+// Returns how many lists of changes each was given, and the file that she was left with. With
+// `may_obey`, each reminder splits her into one who obeys it and one who doesn't.
+fn see_through(progress: Progress, files: [Stack], may_obey: Bool = false) -> List<(Int, Stack)> {
   if progress.inquiry.next_question() is some(question) {
     var ends = List<(Int, Stack)>()
     for sign, alike in files.group_by(file => question.check.sign_of(file)) {
       expect question.offers(sign)
-      ends += see_through(replay_rounds(progress, [[sign]]), alike)
+      ends += see_through(replay_rounds(progress, [[sign]]), alike, may_obey: may_obey)
     }
 
     return ends
@@ -101,7 +103,9 @@ fn see_through(progress: Progress, files: [Stack]) -> List<(Int, Stack)> {
 
   words = instructions(progress)
   if words.is_empty() { return files.map(file => (progress.earlier.size, file)) }
-  see_through(replay_rounds(progress, [[], []]), files.map(file => after_doing(words, file)))
+  var made = files.map(file => after_doing(words, file))
+  if may_obey { made += made.map(file => after_obeying(words, file)) }
+  see_through(replay_rounds(progress, [[], []]), made, may_obey: may_obey)
 }
 
 test "whichever of the 5,184 stacks is hers, it's right after three lists of changes at most" {
@@ -110,4 +114,16 @@ test "whichever of the 5,184 stacks is hers, it's right after three lists of cha
   ends = see_through(start, start.inquiry.suspects)
   expect ends.size == 5184
   for (lists, file) in ends { expect lists <= 3 and file == file.corrected() }
+}
+
+test "three lists are enough whether or not she obeys each reminder, or gives her order" {
+  set_time_limit(120s)
+  given =
+    permutations(usual).map(roles => Description { order: order_of(roles), is_order_known: true })
+  for form in [Description.usual()] + given {
+    start = Progress(form)
+    ends = see_through(start, start.inquiry.suspects, may_obey: true)
+    expect ends.size > start.inquiry.suspects.size
+    for (lists, file) in ends { expect lists <= 3 and file == file.corrected() }
+  }
 }
