@@ -32,7 +32,9 @@ pub spec fn after_steps(stack: Stack, steps: [Step]) -> Stack {
 pub spec fn could_end_as(stack: Stack, steps: [Step], after: Stack) -> Bool {
   claim if result { has_same_art(stack, after) }
 
-  any made: Stack { could_make(stack, steps, made) and could_reclip(made, steps, after) }
+  any made: Stack {
+    could_make(stack, steps, made) and could_reclip(made, steps, after)
+  }
 }
 
 pub spec fn could_make(stack: Stack, steps: [Step], after: Stack) -> Bool {

@@ -15,6 +15,8 @@ const fringe = "A pale fringe runs along the line"
 const contained = "They stay on the character"
 const spilling = "They spill past the character"
 const darker = "They darken it, and it shows through"
+const lighter = "They lighten it, and it shows through"
+const unseen = "They hardly show, or not at all"
 const fills_meet = "The colors meet, with no gaps"
 
 fn tally(tab: BrowserTab) -> Text {
@@ -269,7 +271,7 @@ test "a move undid her clipping, or wasn't made" {
   )
   expect changes(tab) == [move]
   tab.click(made_them)
-  expect tally(tab) == "3 of 3"
+  expect tally(tab) == "4 of 4"
   expect tab.texts(css(".choice")) == [contained, spilling, only_around]
 
   pick_each(tab, [spilling])
@@ -278,7 +280,15 @@ test "a move undid her clipping, or wasn't made" {
 
   tab.back()
   pick_each(tab, [only_around])
+
+  // Shadows that are still clipped to the background are hidden along with it.
+  expect tab.texts(css(".hide-first .eye")) == ["Background"]
+  pick_each(tab, [unseen])
   expect changes(tab) == [move] and notices(tab) == [asked_before]
+
+  tab.back()
+  pick_each(tab, [only_around])
+  expect changes(tab) == [move, "Clip the shadows to the flats"] and notices(tab) == [asked_before]
 }
 
 test "a change is only compared with the round just before it" {
@@ -337,8 +347,6 @@ test "with nothing to ask, a round goes straight to its end, and Back reopens th
   expect heading(tab) == "1 change should fix it"
 }
 
-const lighter = "They lighten it, and it shows through"
-const unseen = "They hardly show, or not at all"
 const five_layers = "/?layers=lines.highlights.shadows.background.flats"
 
 fn warnings_and_doubts(tab: BrowserTab) -> List<Text> { tab.texts(css(".alert, .doubts")) }
