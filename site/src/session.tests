@@ -358,6 +358,7 @@ test "she clips her highlights as reminded, and her halo is still found" {
   )
   expect heading(tab) == "4 changes should fix it" and tab.count(css(".reminder")) == 1
   tab.click(made_them)
+  expect tally(tab) == "104 of 104"
   pick_each(tab, [all_show, fringe, contained, lighter, fills_meet])
   expect changes(tab) == ["Set the line art to Multiply"] and warnings_and_doubts(tab) == []
 
@@ -373,6 +374,7 @@ test "she clips her shadows as reminded, and is offered their look" {
   )
   expect heading(tab) == "2 changes should fix it"
   tab.click(made_them)
+  expect tally(tab) == "48 of 48"
   pick_each(tab, ["The lines are thin or gone"])
   expect tab.texts(css(".choice")).has(contained)
   pick_each(tab, [contained, darker])
@@ -386,6 +388,7 @@ test "she can only clip her shadows, and isn't asked for the same move for ever"
   )
   expect heading(tab) == "1 change should fix it"
   tab.click(made_them)
+  expect tally(tab) == "416 of 416"
   pick_each(tab, [contained, darker, unseen])
   expect changes(tab) == ["Move the line art to the top"]
 
@@ -401,6 +404,22 @@ test "one move unclips both her shadows and her highlights" {
   )
   expect heading(tab) == "1 change should fix it"
   tab.click(made_them)
+  expect tally(tab) == "128 of 128"
   pick_each(tab, [all_show, spilling, spilling])
   expect changes(tab) == ["Clip the shadows to the flats", "Clip the highlights to the flats"]
+}
+
+test "she puts the order right as a doubt says, and her solid shadows are still found" {
+  set_time_limit(120s)
+  tab = open_tab(
+    "/?layers=background.shadows.lines.flats&picks=start.scenery_only.unseen.on_white.clean.spilling.darker"
+  )
+  expect heading(tab) == "2 changes should fix it"
+  expect tab.texts(css(".doubts li")).first()
+    == "Make sure that your layers end up in the corrected stack’s order."
+  tab.click(made_them)
+  pick_each(tab, [all_show, clean, contained])
+  expect heading(tab) == "What do your shadows do to the color?"
+  pick_each(tab, ["They cover it with one flat color"])
+  expect changes(tab) == ["Set the shadows to Multiply"]
 }
