@@ -1,5 +1,5 @@
-// A slow model of someone at her own file. She goes by the words of each change, as the page gives
-// them, so this shares nothing with the code that works out what she may have.
+// A slow model of someone at her own file. She goes by the words of each change and doubt, as the
+// page gives them, so this shares nothing with the code that works out what she may have.
 import ./helpers { order_of }
 import ./order { Role }
 import ./stack { Blend, Stack }
@@ -31,6 +31,30 @@ fn do_one(words: Str, edit stack: Stack) {
     at = if above is some(i) { i + 1 } else { 0 }
     stack.order = order_of(others[..at] + [role] + others[at..])
   }
+}
+
+// Her file once she has done as one line of "If it still looks wrong" says.
+pub fn after_checking(words: Str, take stack: Stack) -> Stack {
+  if words == "Make sure that your layers end up in the corrected stack’s order." {
+    top_down: List<Role> = [:lines, :highlights, :shadows, :flats, :background]
+    stack.order = order_of(top_down.filter(role => stack.order.has(role)))
+  }
+
+  if words.starts_with("If there’s any white on the line art") and stack.settings.paper != :clear {
+    stack.settings.line_blend = :multiply
+  }
+
+  if words == "Make sure that the flats end under the lines." { stack.settings.edge = :tucked }
+  for role in Role.all {
+    if words == "Make sure that the {role.noun} are clipped." { stack.settings.set_clipped(role, true) }
+    for blend in Blend.all {
+      if words == "Make sure that the {role.noun} are set to {blend.title}." {
+        stack.settings.set_blend(role, blend)
+      }
+    }
+  }
+
+  stack
 }
 
 // Her file after each single slip that she could make, in the ticket's order.

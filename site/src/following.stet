@@ -27,13 +27,15 @@ pub spec fn after_steps(stack: Stack, steps: [Step]) -> Stack {
   }
 }
 
-// Whether someone could have `after` once they've followed the steps, with one slip at most, and
-// done whatever they like about the clipping reminder.
-pub spec fn could_end_as(stack: Stack, steps: [Step], after: Stack) -> Bool {
-  claim if result { has_same_art(stack, after) }
+// Whether someone could have `after` once they've followed the steps, with one slip at most, done
+// whatever they like about the clipping reminder, and acted on whichever doubts they like.
+pub spec fn could_end_as(stack: Stack, steps: [Step], doubts: [Doubt], after: Stack) -> Bool {
+  claim if result and are_remedies(doubts) { has_same_art(stack, after) }
 
   any made: Stack {
-    could_make(stack, steps, made) and could_reclip(made, steps, after)
+    could_make(stack, steps, made) and any checked: Stack {
+      could_reclip(made, steps, checked) and could_act_on(checked, doubts, after)
+    }
   }
 }
 
@@ -96,7 +98,18 @@ pub spec fn after_doubts(stack: Stack, doubts: [Doubt]) -> Stack {
   after_doubt(after_doubts(stack, doubts[..doubts.size - 1]), doubt)
 }
 
-spec fn after_doubt(stack: Stack, doubt: Doubt) -> Stack {
+// Whether someone could have `after` once they've acted on each of the doubts, or passed it over.
+pub spec fn could_act_on(stack: Stack, doubts: [Doubt], after: Stack) -> Bool {
+  claim if result and are_remedies(doubts) { has_same_art(stack, after) }
+
+  doubt = doubts.last() else return after == stack
+  any before: Stack {
+    could_act_on(stack, doubts[..doubts.size - 1], before)
+      and (after == before or after == after_doubt(before, doubt))
+  }
+}
+
+pub spec fn after_doubt(stack: Stack, doubt: Doubt) -> Stack {
   match doubt {
     :order => Stack { ..stack, order: stack.order.corrected() }
     :setting(:lines_multiply) if stack.settings.paper == :clear => stack
@@ -112,6 +125,10 @@ spec fn is_remedy(doubt: Doubt) -> Bool {
   )
 }
 
+pub spec fn are_remedies(doubts: [Doubt]) -> Bool {
+  every doubt in doubts { is_remedy(doubt) }
+}
+
 // Whether doing as the doubt says would mend a fault of this stack.
 pub spec fn needs(stack: Stack, doubt: Doubt) -> Bool {
   is_remedy(doubt) and match doubt {
@@ -122,7 +139,7 @@ pub spec fn needs(stack: Stack, doubt: Doubt) -> Bool {
 }
 
 pub proof fn doubts_put_right(stack: Stack, doubts: [Doubt]) {
-  require every doubt in doubts { is_remedy(doubt) }
+  require are_remedies(doubts)
   require every doubt: Doubt {
     if needs(stack, doubt) { doubts.has(doubt) }
   }
@@ -134,7 +151,7 @@ pub proof fn doubts_put_right(stack: Stack, doubts: [Doubt]) {
 }
 
 proof fn remedies_never_undo_each_other(stack: Stack, doubts: [Doubt]) {
-  require every doubt in doubts { is_remedy(doubt) }
+  require are_remedies(doubts)
 
   spec after = after_doubts(stack, doubts)
   claim has_same_art(stack, after)

@@ -9,7 +9,7 @@ import ./verdict { follow }
 // all of those with other clipping. A stack that's reached twice keeps its first place.
 pub fn outcomes(steps: [Step], suspects: [Stack]) -> List<Stack> {
   claim every stack: Stack {
-    result.has(stack) == any suspect in suspects { could_end_as(suspect, steps, stack) }
+    result.has(stack) == any suspect in suspects { could_end_as(suspect, steps, [], stack) }
   }
 
   claim every later in 0..result.size {

@@ -1,15 +1,21 @@
 // Someone's way through the rounds: each asks its questions, and ends in changes to make.
 import ./description { Description, could_be, fits }
-import ./following { could_end_as, has_same_art }
+import ./following { are_remedies, could_end_as, has_same_art }
 import ./inquiry { Answer, Inquiry, agree_with, keeps_the_real_stack }
 import ./outcome { outcomes }
 import ./repair { Step }
 import ./sign { Sign }
 import ./stack { Stack }
-import ./verdict { conclude }
+import ./verdict { Doubt, conclude }
 
-// What they answered in a round, and the changes that they then said they had made.
-pub data Round { answers: List<Answer>, steps: List<Step> }
+// What they answered in a round, the changes that they then said they had made, and the doubts that
+// were listed with those.
+pub type Round {
+  pub readonly answers: List<Answer>,
+  pub readonly steps: List<Step>,
+  pub readonly doubts: List<Doubt>,
+}
+  claim are_remedies(@doubts)
 
 pub type Progress { pub readonly earlier: List<Round>, pub readonly inquiry: Inquiry }
   // The form gives the first round its candidates.
@@ -36,10 +42,12 @@ spec fn has_told_art(stack: Stack, form: Description) -> Bool {
 }
 
 // Whether `files` could be someone's stack at the start of each round, if they filled in the form
-// and answered truly, and slipped at most once in each list of changes.
+// and answered truly, and slipped at most once in each list of changes. What they did about its
+// reminder and its doubts is up to them.
 spec fn is_history(files: [Stack], form: Description, rounds: [Round]) -> Bool {
   files.size == rounds.size + 1 and could_be(files[0], form) and every i, round in rounds {
-    agree_with(round.answers, files[i]) and could_end_as(files[i], round.steps, files[i + 1])
+    agree_with(round.answers, files[i])
+      and could_end_as(files[i], round.steps, round.doubts, files[i + 1])
   }
 }
 
@@ -69,7 +77,10 @@ proof fn outcomes_keep_told_art(steps: [Step], suspects: [Stack], form: Descript
 // This takes nothing for granted about their answers, or that their stack was ever a candidate.
 pub proof fn no_round_loses_the_line_art(rounds: [Round], files: [Stack], count: Size) {
   require count <= rounds.size < files.size
-  require every i, round in rounds { could_end_as(files[i], round.steps, files[i + 1]) }
+  require every i, round in rounds {
+    could_end_as(files[i], round.steps, round.doubts, files[i + 1])
+  }
+
   claim has_same_art(files[0], files[count]) and files[count].order.has(:lines)
 
   if count > 0 { no_round_loses_the_line_art(rounds, files, count - 1) }
@@ -103,22 +114,24 @@ fn Progress.answer(edit self, picks: [Sign?]) -> Bool {
 fn Progress.go_on(edit self) -> Bool {
   spec was = old @inquiry
   spec listed = conclude(was).repair.steps
+  spec doubts = conclude(was).doubts
   claim result == (was.next_question() is none and not listed.is_empty())
   claim @inquiry.description == was.description
   claim if not result { identical(self, old self) }
   claim if result {
-    @earlier == old @earlier + [Round { answers: was.answers, steps: listed }]
+    @earlier == old @earlier + [Round { answers: was.answers, steps: listed, doubts }]
       and @inquiry.answers.is_empty()
       and @inquiry.suspects == outcomes(listed, was.suspects)
       and @inquiry.candidates.value == @inquiry.suspects
   }
 
   if @inquiry.next_question() is not none { return false }
-  steps = conclude(@inquiry).repair.steps
+  verdict = conclude(@inquiry)
+  steps = verdict.repair.steps
   if steps.is_empty() { return false }
   prove every suspect in @inquiry.suspects { @inquiry.candidates.value.has(suspect) }
   proof outcomes_keep_told_art(steps, @inquiry.suspects, @inquiry.description)
-  @earlier.push(Round { answers: @inquiry.answers, steps })
+  @earlier.push(Round { answers: @inquiry.answers, steps, doubts: verdict.doubts })
   @inquiry = Inquiry.among(outcomes(steps, @inquiry.suspects), @inquiry.description)
   prove every files: List<Stack> {
     if is_history(files, was.description, @earlier) {
@@ -130,7 +143,8 @@ fn Progress.go_on(edit self) -> Bool {
       so_far = files[..last + 1].list()
       prove is_history(so_far, was.description, old @earlier)
       prove was.candidates.value.has(so_far[last])
-      prove was.suspects.has(files[last]) and could_end_as(files[last], steps, files[last + 1])
+      prove was.suspects.has(files[last])
+        and could_end_as(files[last], steps, doubts, files[last + 1])
     }
   }
 
@@ -139,7 +153,7 @@ fn Progress.go_on(edit self) -> Bool {
 
 // Every round so far. The last is the present one, in which nothing has been changed yet.
 pub fn Progress.rounds(self) -> List<Round> {
-  @earlier + [Round { answers: @inquiry.answers, steps: [] }]
+  @earlier + [Round { answers: @inquiry.answers, steps: [], doubts: [] }]
 }
 
 // The picks that were taken in each round.

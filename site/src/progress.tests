@@ -1,5 +1,5 @@
-import ./advice { instruction }
-import ./colorist { after_doing, after_obeying, after_reclipping, after_slipping }
+import ./advice { instruction, thing_to_check }
+import ./colorist { after_checking, after_doing, after_obeying, after_reclipping, after_slipping }
 import ./dial { Setting }
 import ./helpers { order_from, order_of, permutations, usual }
 import ./order { Role }
@@ -59,12 +59,12 @@ fn answered_truly(take progress: Progress, real: Stack) -> Progress {
   progress
 }
 
-test "with true answers, a slip in any list and any clipping, her stack stays possible" (
+test "with true answers, a slip in any list, any clipping and any doubts, her stack stays possible" (
   roles: List<Role>,
   told: List<Setting>,
   is_order_known: Bool,
   pick: u16,
-  lists: List<(u8, u8)>,
+  lists: List<(u8, u8, List<u8>)>,
 ) {
   set_time_limit(120s)
   var progress = Progress(Description { order: order_from(roles), is_order_known, told })
@@ -74,12 +74,17 @@ test "with true answers, a slip in any list and any clipping, her stack stays po
   // The tests of how far pictures differ cover these stacks, so no round may leave them.
   known = Set.of(Description { order: first.order }.candidates())
   progress = answered_truly(progress, real)
-  for (slip, clipping) in lists {
+  for (slip, clipping, heeded) in lists {
     words = instructions(progress)
     if words.is_empty() { break }
     files = after_slipping(words, real) + [after_doing(words, real)]
     reclipped = after_reclipping(words, files[Int(slip) % files.size])
     real = reclipped[Int(clipping) % reclipped.size]
+    doubts = conclude(progress.inquiry).doubts.map(thing_to_check)
+    if not doubts.is_empty() {
+      for at in heeded { real = after_checking(doubts[Int(at) % doubts.size], real) }
+    }
+
     expect progress.go_on()
     progress = answered_truly(progress, real)
     expect progress.inquiry.suspects.has(real) and not progress.inquiry.was_look_overruled
