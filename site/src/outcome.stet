@@ -1,22 +1,24 @@
 // What someone may have once they say that they've made the changes.
-import ./following { could_end_as, could_make, could_reclip, is_slip }
+import ./following { after_doubt, could_act_on, could_end_as, could_make, could_reclip, is_slip }
 import ./order { Role }
 import ./repair { Step }
 import ./stack { Stack }
-import ./verdict { follow }
+import ./verdict { Doubt, follow }
 
-// The likeliest come first: each suspect with every change made, then each one's slips, and then
-// all of those with other clipping. A stack that's reached twice keeps its first place.
-pub fn outcomes(steps: [Step], suspects: [Stack]) -> List<Stack> {
+// The likeliest come first: each suspect with every change made, then each one's slips, then all of
+// those with other clipping, and then with doubts acted on. A stack that's reached twice keeps its
+// first place.
+pub fn outcomes(steps: [Step], doubts: [Doubt], suspects: [Stack]) -> List<Stack> {
   claim every stack: Stack {
-    result.has(stack) == any suspect in suspects { could_end_as(suspect, steps, [], stack) }
+    result.has(stack) == any suspect in suspects { could_end_as(suspect, steps, doubts, stack) }
   }
 
   claim every later in 0..result.size {
     every earlier in 0..later { result[earlier] != result[later] }
   }
 
-  with_any_clipping(after_changes(steps, suspects), steps).into_list()
+  checked = with_any_clipping(after_changes(steps, suspects), steps)
+  with_any_doubts(checked, doubts).into_list()
 }
 
 fn after_changes(steps: [Step], suspects: [Stack]) -> Set<Stack> {
@@ -56,6 +58,43 @@ fn with_any_clipping(take stacks: Set<Stack>, steps: [Step]) -> Set<Stack> {
   }
 
   stacks
+}
+
+// There can be 256 choices of doubts, so it takes one doubt at a time, over all that it has so far.
+fn with_any_doubts(take stacks: Set<Stack>, doubts: [Doubt]) -> Set<Stack> {
+  claim every stack: Stack {
+    result.has(stack) == any checked in old stacks { could_act_on(checked, doubts, stack) }
+  }
+
+  spec first = stacks
+  for at, doubt in doubts {
+    invariant every stack: Stack {
+      stacks.has(stack) == any checked in first { could_act_on(checked, doubts[..at], stack) }
+    }
+
+    spec before = stacks
+    stacks.extend(stacks.filter_map(stack => acted_on(stack, doubt)))
+    prove every stack in before { stacks.has(stack) and stacks.has(after_doubt(stack, doubt)) }
+    prove every stack in stacks {
+      any earlier in before { stack == earlier or stack == after_doubt(earlier, doubt) }
+    }
+  }
+
+  stacks
+}
+
+// It's none if the stack is as the doubt says already.
+fn acted_on(stack: Stack, doubt: Doubt) -> Stack? {
+  claim (result else stack) == after_doubt(stack, doubt)
+
+  after = match doubt {
+    :order => Stack { ..stack, order: stack.order.corrected() }
+    // It only asks for Multiply if there's white on the layer.
+    :setting(:lines_multiply) if stack.settings.paper == :clear => return none
+    :setting(setting) => Stack { ..stack, settings: setting.applied_to(stack.settings) }
+  }
+
+  if after == stack { none } else { after }
 }
 
 fn has_move(steps: [Step]) -> Bool { steps.any(step => step.change is :move(_, _)) }

@@ -1,5 +1,5 @@
-import ./advice { instruction }
-import ./colorist { after_doing, after_reclipping, after_slipping }
+import ./advice { instruction, thing_to_check }
+import ./colorist { after_checking, after_doing, after_reclipping, after_slipping }
 import ./helpers { order_from, stack_of, usual }
 import ./repair { repair }
 import ./stack { Effect, Settings }
@@ -9,7 +9,7 @@ const spilled = Effect { blend: :multiply, is_clipped: false }
 test "every stack with all the changes made comes before any slip, and growing doesn't trim" {
   short = stack_of(usual, settings: Settings { edge: :short, shadows: spilled })
   over = stack_of(usual, settings: Settings { edge: :over, shadows: spilled })
-  expect outcomes(repair(short).steps, [short, over]).map(stack => stack.settings) == [
+  expect outcomes(repair(short).steps, [], [short, over]).map(stack => stack.settings) == [
     Settings {},
     Settings { edge: :over },
     Settings { edge: :short },
@@ -22,7 +22,7 @@ test "a move may be left out, or may unclip the shadows or the highlights, and t
   stack = stack_of([:highlights, :lines, :shadows, :flats])
   right: List<Role> = [:lines, :highlights, :shadows, :flats]
   stray = Effect { blend: :screen, is_clipped: false }
-  expect outcomes(repair(stack).steps, [stack]) == [
+  expect outcomes(repair(stack).steps, [], [stack]) == [
     stack_of(right),
     stack,
     stack_of(right, settings: Settings { shadows: spilled }),
@@ -36,14 +36,40 @@ test "a move may be left out, or may unclip the shadows or the highlights, and t
 
 test "a move unclips no layer that she hasn't got" {
   stack = stack_of([:flats, :lines])
-  expect outcomes(repair(stack).steps, [stack]) == [stack_of([:lines, :flats]), stack]
+  expect outcomes(repair(stack).steps, [], [stack]) == [stack_of([:lines, :flats]), stack]
 }
+
+test "any of the doubts may be acted on, and transparent line art keeps its mode" {
+  clear = stack_of(usual, settings: Settings { edge: :over })
+  halo = stack_of(usual, settings: Settings { edge: :over, paper: :halo })
+  doubts: List<Doubt> = [:setting(:lines_multiply), :setting(:fills_tucked)]
+  expect outcomes([], doubts, [clear, halo]).map(stack => stack.settings) == [
+    clear.settings,
+    halo.settings,
+    Settings { edge: :over, paper: :halo, line_blend: :multiply },
+    Settings {},
+    Settings { paper: :halo },
+    Settings { paper: :halo, line_blend: :multiply },
+  ]
+}
+
+const every_doubt: List<Doubt> = [
+  :order,
+  :setting(:lines_multiply),
+  :setting(:light_screen),
+  :setting(:light_clipped),
+  :setting(:shadows_multiply),
+  :setting(:shadows_clipped),
+  :setting(:fills_tucked),
+  :setting(:flats_normal),
+]
 
 test "the outcomes, and their order, agree with someone who goes by the words" (
   roles: List<Role>,
   settings: Settings,
   others: List<(u8, Settings)>,
   in_case_of_paper: Bool,
+  listed: List<u8>,
 ) {
   likeliest = Stack { order: order_from(roles), settings }
   orders = helpers.permutations(likeliest.order.roles)
@@ -59,8 +85,13 @@ test "the outcomes, and their order, agree with someone who goes by the words" (
   }
 
   // The order of those that come after them is left open.
-  all = Set.of(expected.flat_map(stack => after_reclipping(instructions, stack)))
-  found = outcomes(steps, suspects)
+  doubts = Set.of(listed.map(at => every_doubt[Int(at) % every_doubt.size])).into_list()
+  var all = Set<Stack>(), waiting = expected.flat_map(stack => after_reclipping(instructions, stack))
+  while waiting.pop() is some(file) {
+    if all.add(file) { waiting += doubts.map(doubt => after_checking(thing_to_check(doubt), file)) }
+  }
+
+  found = outcomes(steps, doubts, suspects)
   expect found[..expected.size] == expected
   expect found.size == all.size and Set.of(found).same_as(all)
 }

@@ -63,9 +63,15 @@ pub proof fn no_round_loses_the_real_stack(progress: Progress, files: List<Stack
   keeps_the_real_stack(progress.inquiry, files[progress.earlier.size])
 }
 
-proof fn outcomes_keep_told_art(steps: [Step], suspects: [Stack], form: Description) {
+proof fn outcomes_keep_told_art(
+  steps: [Step],
+  doubts: [Doubt],
+  suspects: [Stack],
+  form: Description,
+) {
+  require are_remedies(doubts)
   require every suspect in suspects { has_told_art(suspect, form) }
-  claim every stack in outcomes(steps, suspects) { has_told_art(stack, form) }
+  claim every stack in outcomes(steps, doubts, suspects) { has_told_art(stack, form) }
 
   prove every before: Stack {
     every after: Stack {
@@ -121,7 +127,7 @@ fn Progress.go_on(edit self) -> Bool {
   claim if result {
     @earlier == old @earlier + [Round { answers: was.answers, steps: listed, doubts }]
       and @inquiry.answers.is_empty()
-      and @inquiry.suspects == outcomes(listed, was.suspects)
+      and @inquiry.suspects == outcomes(listed, doubts, was.suspects)
       and @inquiry.candidates.value == @inquiry.suspects
   }
 
@@ -130,9 +136,9 @@ fn Progress.go_on(edit self) -> Bool {
   steps = verdict.repair.steps
   if steps.is_empty() { return false }
   prove every suspect in @inquiry.suspects { @inquiry.candidates.value.has(suspect) }
-  proof outcomes_keep_told_art(steps, @inquiry.suspects, @inquiry.description)
+  proof outcomes_keep_told_art(steps, verdict.doubts, @inquiry.suspects, @inquiry.description)
   @earlier.push(Round { answers: @inquiry.answers, steps, doubts: verdict.doubts })
-  @inquiry = Inquiry.among(outcomes(steps, @inquiry.suspects), @inquiry.description)
+  @inquiry = Inquiry.among(outcomes(steps, verdict.doubts, @inquiry.suspects), @inquiry.description)
   prove every files: List<Stack> {
     if is_history(files, was.description, @earlier) {
       @inquiry.candidates.value.has(files[@earlier.size])

@@ -94,7 +94,7 @@ test "with true answers, a slip in any list, any clipping and any doubts, her st
 
 // Takes everyone who has one of these files through the rounds, with true answers and no slips.
 // Returns how many lists of changes each was given, and the file that she was left with. With
-// `may_obey`, each reminder splits her into one who obeys it and one who doesn't.
+// `may_obey`, each reminder and each doubt splits her into one who obeys it and one who doesn't.
 fn see_through(progress: Progress, files: [Stack], may_obey: Bool = false) -> List<(Int, Stack)> {
   if progress.inquiry.next_question() is some(question) {
     var ends = List<(Int, Stack)>()
@@ -109,7 +109,14 @@ fn see_through(progress: Progress, files: [Stack], may_obey: Bool = false) -> Li
   words = instructions(progress)
   if words.is_empty() { return files.map(file => (progress.earlier.size, file)) }
   var made = files.map(file => after_doing(words, file))
-  if may_obey { made += made.map(file => after_obeying(words, file)) }
+  if may_obey {
+    made += made.map(file => after_obeying(words, file))
+    for doubt in conclude(progress.inquiry).doubts.map(thing_to_check) {
+      affected = made.filter(file => after_checking(doubt, file) != file)
+      made += affected.map(file => after_checking(doubt, file))
+    }
+  }
+
   see_through(replay_rounds(progress, [[], []]), made, may_obey: may_obey)
 }
 
@@ -121,7 +128,7 @@ test "whichever of the 5,184 stacks is hers, it's right after three lists of cha
   for (lists, file) in ends { expect lists <= 3 and file == file.corrected() }
 }
 
-test "three lists are enough whether or not she obeys each reminder, or gives her order" {
+test "three lists are enough whether or not she obeys each reminder and doubt, or gives her order" {
   set_time_limit(120s)
   given =
     permutations(usual).map(roles => Description { order: order_of(roles), is_order_known: true })

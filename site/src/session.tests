@@ -418,8 +418,17 @@ test "she puts the order right as a doubt says, and her solid shadows are still 
   expect tab.texts(css(".doubts li")).first()
     == "Make sure that your layers end up in the corrected stack’s order."
   tab.click(made_them)
+  expect tally(tab) == "392 of 392"
   pick_each(tab, [all_show, clean, contained])
   expect heading(tab) == "What do your shadows do to the color?"
   pick_each(tab, ["They cover it with one flat color"])
   expect changes(tab) == ["Set the shadows to Multiply"]
+}
+
+test "a round opens after five layers, eight doubts and hardly an answer" {
+  set_time_limit(120s)
+  tab = open_tab("{five_layers}&picks=start.scenery_only{".unsure".repeat(6)}")
+  expect tab.count(css(".doubts li")) == 8
+  tab.click(made_them)
+  expect round(tab) == ["Round 2"] and tally(tab) == "82,944 of 82,944"
 }
