@@ -46,7 +46,10 @@ pub fn after_checking(words: Str, take stack: Stack) -> Stack {
 
   if words == "Make sure that the flats end under the lines." { stack.settings.edge = :tucked }
   for role in Role.all {
-    if words == "Make sure that the {role.noun} are clipped." { stack.settings.set_clipped(role, true) }
+    if words == "Make sure that the {role.noun} are clipped." {
+      stack.settings.set_clipped(role, true)
+    }
+
     for blend in Blend.all {
       if words == "Make sure that the {role.noun} are set to {blend.title}." {
         stack.settings.set_blend(role, blend)

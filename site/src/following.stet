@@ -101,6 +101,7 @@ pub spec fn after_doubts(stack: Stack, doubts: [Doubt]) -> Stack {
 // Whether someone could have `after` once they've acted on each of the doubts, or passed it over.
 pub spec fn could_act_on(stack: Stack, doubts: [Doubt], after: Stack) -> Bool {
   claim if result and are_remedies(doubts) { has_same_art(stack, after) }
+  claim if after == stack { result }
 
   doubt = doubts.last() else return after == stack
   any before: Stack {
@@ -136,6 +137,40 @@ pub spec fn needs(stack: Stack, doubt: Doubt) -> Bool {
     :setting(:lines_multiply) if stack.settings.paper == :clear => false
     :setting(setting) => stack.order.has(setting.dial.role) and not setting.holds_in(stack.settings)
   }
+}
+
+// `could_act_on` goes down the list, but they may take its doubts in any order, or take one twice.
+pub proof fn doubts_can_be_taken_in_any_order(stack: Stack, doubts: [Doubt], taken: [Doubt]) {
+  require are_remedies(doubts) and every doubt in taken { doubts.has(doubt) }
+  claim could_act_on(stack, doubts, after_doubts(stack, taken))
+
+  if taken.last() is some(last) {
+    earlier = taken[..taken.size - 1]
+    doubts_can_be_taken_in_any_order(stack, doubts, earlier)
+    one_more_doubt(stack, doubts, after_doubts(stack, earlier), last)
+  }
+}
+
+proof fn one_more_doubt(stack: Stack, doubts: [Doubt], after: Stack, doubt: Doubt) {
+  require are_remedies(doubts) and doubts.has(doubt) and could_act_on(stack, doubts, after)
+  claim could_act_on(stack, doubts, after_doubt(after, doubt))
+
+  (earlier, last) = (doubts[..doubts.size - 1], doubts[doubts.size - 1])
+  prove every before: Stack {
+    if could_act_on(stack, earlier, before)
+        and (after == before or after == after_doubt(before, last)) {
+      could_act_on(stack, doubts, after_doubt(after, doubt))
+    }
+  } by {
+    remedies_commute(before, last, doubt)
+    if doubt != last { one_more_doubt(stack, earlier, before, doubt) }
+  }
+}
+
+proof fn remedies_commute(stack: Stack, a: Doubt, b: Doubt) {
+  require is_remedy(a) and is_remedy(b)
+  claim after_doubt(after_doubt(stack, a), b)
+    == if a == b { after_doubt(stack, a) } else { after_doubt(after_doubt(stack, b), a) }
 }
 
 pub proof fn doubts_put_right(stack: Stack, doubts: [Doubt]) {

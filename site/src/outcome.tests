@@ -86,9 +86,12 @@ test "the outcomes, and their order, agree with someone who goes by the words" (
 
   // The order of those that come after them is left open.
   doubts = Set.of(listed.map(at => every_doubt[Int(at) % every_doubt.size])).into_list()
-  var all = Set<Stack>(), waiting = expected.flat_map(stack => after_reclipping(instructions, stack))
+  var all = Set<Stack>()
+  var waiting = expected.flat_map(stack => after_reclipping(instructions, stack))
   while waiting.pop() is some(file) {
-    if all.add(file) { waiting += doubts.map(doubt => after_checking(thing_to_check(doubt), file)) }
+    if all.add(file) {
+      waiting += doubts.map(doubt => after_checking(thing_to_check(doubt), file))
+    }
   }
 
   found = outcomes(steps, doubts, suspects)
