@@ -1,8 +1,8 @@
 // The fox in her own color, on each screen after the form.
 import test_tabs { BrowserTab, css, open_tab }
 import ./page_helpers {
-  after_picking, beside_ear, changes, color_in, form_in, her_picks, lavender_paint, made_them,
-  pick_each, shaded_fur, shaded_side, shaded_sky, shaded_tail, sky,
+  after_picking, beside_ear, changes, color_in, form_in, heading, her_picks, lavender_paint,
+  made_them, pick_each, shaded_fur, shaded_side, shaded_sky, shaded_tail, sky,
 }
 
 with test_tabs
@@ -10,6 +10,11 @@ with test_tabs
 const before = "[data-side=Before] canvas"
 const after = "[data-side=After] canvas"
 const in_lavender = "In your paint color, some of these pictures would look alike, so their shadows are lavender for this question."
+const for_a_stroke = "Your paint color is close to black or white, so the shadows are lavender for this question. Please answer about a test stroke."
+const shadow_stroke = "Black or white paint can hide what a layer does. If your shadows are close to either, paint a test stroke on their layer in #B39DDB, from the character out onto the background. Answer about that stroke, and then undo it."
+const light_stroke = "Black or white paint can hide what a layer does. If your highlights are close to either, paint a test stroke on their layer in #C49A4E, from the character out onto the background. Answer about that stroke, and then undo it."
+
+const black = (0, 0, 0)
 
 // Her brown paint, and the fur and the sky multiplied by it.
 const brown = (0xa0, 0x78, 0x50)
@@ -85,7 +90,6 @@ test "whatever her color, each screen's words and the copied steps are the same"
 
 test "only a question whose pictures her color would make alike is in lavender, and it says so" {
   set_time_limit(120s)
-  black = (0, 0, 0)
   tab = after_picking(her_picks[..2], form: form_in("000000"))
   expect choice_colors(tab, beside_ear)[..2] == [sky, black] and not tab.is_visible(in_lavender)
 
@@ -113,4 +117,77 @@ test "an address with no color, or one that can't be read, gives the same fix in
   )
   expect tab.texts(css("main")) == fix
   expect color_in(tab, after, shaded_side) == shaded_fur
+}
+
+// All that a question says after its hint.
+fn notes(tab: BrowserTab) -> List<Text> { tab.texts(css(".asking hgroup p + p, .alert")) }
+
+const contained = "They stay on the character"
+const darker = "They darken it, and it shows through"
+const lighter = "They lighten it, and it shows through"
+const fills_meet = "The colors meet, with no gaps"
+
+test "with black shadows, she's asked about a test stroke, and her right file is left alone" {
+  set_time_limit(120s)
+  tab = after_picking([], form: form_in("000000"))
+  expect choice_colors(tab, shaded_side)[0] == black and notes(tab) == []
+
+  pick_each(tab, her_picks[..1])
+  shaded_scarf = (0.678, 0.944)
+  expect choice_colors(tab, shaded_scarf)[0] == black and notes(tab) == []
+
+  pick_each(tab, ["The color meets the line cleanly"])
+  for pick in [contained, darker] {
+    expect notes(tab) == [shadow_stroke, for_a_stroke]
+    expect color_in(tab, ".choice[aria-label='{pick}'] canvas", shaded_side) == shaded_fur
+    pick_each(tab, [pick])
+  }
+
+  expect notes(tab) == []
+  pick_each(tab, [fills_meet])
+  expect heading(tab) == "We found nothing to change"
+  expect color_in(tab, ".concluding canvas.picture", shaded_side) == black
+}
+
+test "in case her highlights are white, she's asked about a test stroke" {
+  set_time_limit(120s)
+  tab = open_tab("/?layers=lines.highlights.flats.background&picks=start.complete.clean")
+  for pick in [contained, lighter] {
+    expect notes(tab) == [light_stroke]
+    pick_each(tab, [pick])
+  }
+
+  pick_each(tab, [fills_meet])
+  expect heading(tab) == "We found nothing to change"
+}
+
+test "very dark shadows on Screen hardly show their spill, and a test stroke finds it" {
+  set_time_limit(120s)
+  tab = open_tab("{form_in("202020")}&picks=start.complete.clean")
+  expect heading(tab) == "Where do your shadows land?"
+  expect choice_colors(tab, beside_ear)[..2] == [sky, shaded_sky]
+  expect notes(tab) == [shadow_stroke, for_a_stroke]
+  pick_each(tab, ["They spill past the character", lighter, fills_meet])
+  expect changes(tab) == ["Clip the shadows to the flats", "Set the shadows to Multiply"]
+}
+
+test "paint is close to black below 64 and to white above 224, and the fix is the same" {
+  set_time_limit(120s)
+  (shade, fur, is_close) = each(
+    ("3f3f3f", shaded_fur, true),
+    ("e1e1e1", shaded_fur, true),
+    ("404040", (0x3c, 0x1d, 0x0c), false),
+    ("202040", (0x1e, 0x0e, 0x0c), false),
+    ("e0e0e0", (0xd1, 0x65, 0x2a), false),
+  )
+
+  tab = open_tab("{form_in(shade)}&picks=start.complete.fringe.spilling")
+  expect choice_colors(tab, shaded_side)[0] == fur
+  expected: List<Text> = if is_close { [shadow_stroke, for_a_stroke] } else { [shadow_stroke] }
+  expect notes(tab) == expected
+  pick_each(tab, her_picks[3..])
+  expect changes(tab)
+    == ["Grow the flats until they run under the lines", "Clip the shadows to the flats"]
+  tab.click(made_them)
+  expect tally(tab) == ["45 of 45 possible stacks still fit"]
 }
