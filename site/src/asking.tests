@@ -6,9 +6,11 @@ import ./page_helpers {
   after_picking, beside_ear, color_in, expect_picture, heading, her_picks, landmarks, shaded_fur,
   shaded_sky, shaded_side, sky,
 }
+import ./question { Check }
 import ./sample { Shot, draw_panel }
-import ./sign { Sign }
+import ./sign { Sign, Topic }
 import ./spot { lavender }
+import ./stack { Settings }
 
 with test_tabs
 
@@ -195,5 +197,47 @@ test "every choice, and every answer in the trail, is drawn from its own stack" 
       )
       expect inquiry.record(Answer { question, sign })
     }
+  }
+}
+
+// Adds an address for each check that some run of picks leads to, unless it has one.
+fn find_checks(inquiry: Inquiry, address: Str, edit found: Map<Check, Text>) {
+  question = inquiry.next_question() else return
+  _ = found.get_or_insert(question.check, address)
+  for choice in question.choices {
+    var next = inquiry
+    expect next.record(Answer { question, sign: choice.sign })
+    find_checks(next, "{address}.{choice.sign.name}", edit found)
+  }
+}
+
+// The codes of the shadows' and the highlights' paints that the check's answer is read from.
+fn paints_behind(check: Check) -> List<Text> {
+  [Role.shadows, Role.highlights].filter_map(role => {
+    paints = check.topic.probes().map(spot => spot.paint(role, Settings {}, lavender))
+    "#{(try paints.first_where(paint => paint.alpha > 0)).color.hex().upper_ascii()}"
+  })
+}
+
+// Her own paint may show something else, so she has to be told which paint an answer stands for.
+test "every question names the paint that its answer is read in, whatever her own is" {
+  set_time_limit(300s)
+  var found = Map<Check, Text>()
+  for left_out in [Role.highlights, Role.shadows, Role.background] {
+    roles = Role.all.filter(role => role != left_out)
+    address = "/?layers={roles.map(role => role.name).join(".")}&picks=start"
+    find_checks(Inquiry(Description { order: order_of(roles) }), address, edit found)
+  }
+
+  for topic in Topic.all {
+    expect found.any((check, _) => check.topic == topic and check.hidden is not none)
+  }
+
+  tab = open_tab("/")
+  shades = ["000000", "b39ddb", "ffffff", "a07850", "202020"]
+  for i, check in found.keys() {
+    tab.visit("{found[check]}&shade={shades[i % shades.size]}")
+    expect heading(tab) == prompt(check.topic)
+    expect (check, tab.texts(css(".asking code"))) == (check, paints_behind(check))
   }
 }

@@ -134,6 +134,18 @@ pub fn Question.shade_for(self, own: Color, panel: Panel) -> Color {
   own
 }
 
+// Paint that's close to black or white can make one mistake look like another, but never in the
+// pictures that someone chooses from.
+pub proof fn black_or_white_belies_no_caption(question: Question, own: Color, panel: Panel) {
+  require max(own.red, max(own.green, own.blue)) < 64
+    or min(own.red, min(own.green, own.blue)) > 224
+
+  spec shade = question.shade_for(own, panel)
+  claim every choice in question.choices {
+    question.check.topic.sign_in(question.check.picture(choice.stack, shade)) == choice.sign
+  }
+}
+
 pub proof fn no_two_pictures_are_identical(
   question: Question,
   own: Color,
