@@ -2,6 +2,11 @@
 h1 { font-size: clamp(1.45rem, 3vw, 2rem); }
 hgroup p { color: inherit; }
 
+.stroke { max-width: 46rem; margin-top: 0.4rem; color: var(--muted-foreground); font-size: 0.85rem; }
+.paint { white-space: nowrap; }
+.paint code { padding: 0; background: none; }
+.swatch { display: inline-block; width: 1.1em; height: 1.1em; margin-right: 0.25em; border: 1.5px solid var(--outline); border-radius: 3px; vertical-align: -0.2em; }
+
 .choices {
   --columns: 3;
   display: grid;

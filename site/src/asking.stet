@@ -1,10 +1,11 @@
 // The screen for one question.
 import icons { Icon }
 import ./canvas { PictureCanvas, shade_for }
+import ./color { Color }
 import ./order { Role }
 import ./question { Question }
 import ./session
-import ./wording { caption, hint, prompt }
+import ./wording { caption, hint, prompt, stroke_for }
 
 pub view Asking(question: Question) {
   live shade = shade_for(question, session.shade)
@@ -23,8 +24,15 @@ pub view Asking(question: Question) {
         if session.progress.round() > 1 { <b>"Look at your file as it is now."</b> " " }
         {hint(question.check.topic)}
       </p>
+      if stroke_for(question.check.topic) is some((role, color)) {
+        <StrokeNote role={role} color={color}/>
+      }
     </hgroup>
-    if @shade != session.shade {
+    if question.needs_a_stroke(session.shade) {
+      <p class="alert">
+        "Your paint color is close to black or white, so the shadows are lavender for this question. Please answer about a test stroke."
+      </p>
+    } else if @shade != session.shade {
       <p class="alert">
         "In your paint color, some of these pictures would look alike, so their shadows are lavender for this question."
       </p>
@@ -63,6 +71,21 @@ pub view Asking(question: Question) {
       }
     </footer>
   </section>
+}
+
+view StrokeNote(role: Role, color: Color) {
+  <p class="stroke">
+    "Black or white paint can hide what a layer does. If your {role.noun} are close to either, paint a test stroke on their layer in "
+    <span class="paint">
+      <span
+        class="swatch"
+        aria-hidden="true"
+        style.background-color="rgb({color.red} {color.green} {color.blue})"
+      ></span>
+      <code>"#{color.hex().upper_ascii()}"</code>
+    </span>
+    ", from the character out onto the background. Answer about that stroke, and then undo it."
+  </p>
 }
 
 view HideFirst(role: Role) {

@@ -88,21 +88,31 @@ test "whatever her color, each screen's words and the copied steps are the same"
   expect hers.texts(words) == plain.texts(words)
 }
 
-test "only a question whose pictures her color would make alike is in lavender, and it says so" {
+test "black or white is only swapped for lavender in the questions about the shadows" {
   set_time_limit(120s)
   tab = after_picking(her_picks[..2], form: form_in("000000"))
-  expect choice_colors(tab, beside_ear)[..2] == [sky, black] and not tab.is_visible(in_lavender)
+  expect choice_colors(tab, beside_ear)[..2] == [sky, shaded_sky] and tab.is_visible(for_a_stroke)
 
   pick_each(tab, her_picks[2..3])
   expect choice_colors(tab, shaded_side) == [shaded_fur, lavender_paint, (0xfa, 0xc9, 0xe2)]
-  expect tab.is_visible(in_lavender)
+  expect tab.is_visible(for_a_stroke)
 
   pick_each(tab, her_picks[3..])
   expect color_in(tab, ".trail li:nth-child(5) canvas", shaded_side) == black
   expect color_in(tab, after, shaded_side) == black
 
   tab.visit("{form_in("ffffff")}&picks=start.complete.fringe")
-  expect choice_colors(tab, beside_ear)[..2] == [sky, shaded_sky] and tab.is_visible(in_lavender)
+  expect choice_colors(tab, beside_ear)[..2] == [sky, shaded_sky] and tab.is_visible(for_a_stroke)
+}
+
+test "another color is only swapped where it would make two pictures alike, and that's said too" {
+  set_time_limit(120s)
+  tab = after_picking(her_picks[..2], form: form_in("e6d7f0"))
+  expect choice_colors(tab, beside_ear)[..2] == [sky, shaded_sky]
+  expect notes(tab) == [shadow_stroke, in_lavender]
+
+  pick_each(tab, her_picks[2..3])
+  expect choice_colors(tab, shaded_side)[1] == (0xe6, 0xd7, 0xf0) and notes(tab) == [shadow_stroke]
 }
 
 test "an address with no color, or one that can't be read, gives the same fix in lavender" {
@@ -190,4 +200,30 @@ test "paint is close to black below 64 and to white above 224, and the fix is th
     == ["Grow the flats until they run under the lines", "Clip the shadows to the flats"]
   tab.click(made_them)
   expect tally(tab) == ["45 of 45 possible stacks still fit"]
+}
+
+test "a later round asks for the stroke too, and black shadows add no notice to the highlights" {
+  set_time_limit(120s)
+  tab = open_tab(
+    "{form_in("000000")}&picks=start.complete.fringe.spilling.darker.gaps.spilling.changed.complete.clean"
+  )
+  expect tab.is_visible("Round 2") and notes(tab) == [shadow_stroke, for_a_stroke]
+
+  tab.visit(
+    "/?layers=lines.highlights.shadows.flats&shade=000000&picks=start.on_white.clean.contained.darker"
+  )
+  expect notes(tab) == [light_stroke] and choice_colors(tab, shaded_side)[0] == black
+}
+
+test "the note has a swatch of the stroke's color, and fits a phone" {
+  set_time_limit(120s)
+  (layer, paint) = each(("shadows", "rgb(179, 157, 219)"), ("highlights", "rgb(196, 154, 78)"))
+  tab = open_tab("/?layers=lines.{layer}.flats.background&shade=000000&picks=start.complete.clean")
+  tab.resize(390, 800)
+  expect tab.attribute(css(".swatch"), "style") == "background-color: {paint};"
+  expect tab.bounding_box(css(".swatch")).width >= 10.0
+  note = tab.bounding_box(css(".stroke"))
+  expect note.x >= 0.0 and note.x + note.width <= 390.0
+  expect not tab.overflows_horizontally(css("html"))
+    and not tab.overflows_horizontally(css(".stroke"))
 }

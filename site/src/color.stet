@@ -26,6 +26,13 @@ pub fn Color.from_hex(digits: Str) -> Color? {
 
 pub fn Color.brightness(self) -> Int { Int(@red) + Int(@green) + Int(@blue) }
 
+// Such paint can hide what a layer does. Black is the same on Multiply as on Normal, and hardly
+// shows on Screen, and white is the other way round.
+pub fn Color.is_close_to_black_or_white(self) -> Bool {
+  channels = [@red, @green, @blue]
+  channels.all(channel => channel < 64) or channels.all(channel => channel > 224)
+}
+
 // Whether some channel is off by a tenth of its range, which anyone can see.
 pub fn Color.stands_out_from(self, other: Color) -> Bool {
   is_far(@red, other.red) or is_far(@green, other.green) or is_far(@blue, other.blue)

@@ -24,3 +24,10 @@ test "a color stands out once one channel is a tenth of its range away" {
   expect not gray.stands_out_from(rgb(each(0x999999, 0x676767)))
   expect gray.stands_out_from(rgb(each(0x9a8080, 0x806680, 0x80809a)))
 }
+
+test "a color is only close to black or white if all three channels are" {
+  expect rgb(each(0x000000, 0x3f3f3f, 0xe1e1e1, 0xffffff)).is_close_to_black_or_white()
+  for hex in [0x403f3f, 0x3f403f, 0x3f3f40, 0xe0e1e1, 0xe1e0e1, 0xe1e1e0, 0xff0000, 0x00ffff] {
+    expect not rgb(u32(hex)).is_close_to_black_or_white()
+  }
+}

@@ -3,7 +3,7 @@ import ./color { Color }
 import ./order { Order, Role }
 import ./panel { Panel }
 import ./sample { shows, signs_can_be_seen }
-import ./sign { Sign, Topic }
+import ./sign { Sign, Topic, only_signs_of_shadows_depend_on_the_shade }
 import ./spot { Picture, lavender }
 import ./stack { Stack }
 
@@ -114,8 +114,14 @@ pub spec fn is_first_with_its_look(check: Check, stacks: [Stack], at: Int) -> Bo
 
 pub fn Question.offers(self, sign: Sign) -> Bool { @choices.any(choice => choice.sign == sign) }
 
-// The color to paint the choices' shadows in. It's their own, unless that would make two of the
-// pictures look alike, as white does on Multiply.
+// Whether it's about shadows whose own paint could mislead them, so that only a test stroke will
+// do.
+pub fn Question.needs_a_stroke(self, own: Color) -> Bool {
+  @check.topic is :shadow_reach | :shadow_tone and own.is_close_to_black_or_white()
+}
+
+// The color to paint the choices' shadows in. It's their own, unless they're to answer about a test
+// stroke, or it would make two of the pictures look alike.
 pub fn Question.shade_for(self, own: Color, panel: Panel) -> Color {
   spec is_clear = every later, b in @choices {
     every a in @choices[..later] {
@@ -123,9 +129,9 @@ pub fn Question.shade_for(self, own: Color, panel: Panel) -> Color {
     }
   }
 
-  claim result == if is_clear { own } else { lavender }
+  claim result == if is_clear and not @needs_a_stroke(own) { own } else { lavender }
 
-  if own == lavender { return own }
+  if own == lavender or @needs_a_stroke(own) { return lavender }
   pictures = @choices.map(choice => @check.picture(choice.stack, own))
   for later, b in pictures {
     if not pictures[..later].all(a => panel.tells_apart(a, b)) { return lavender }
@@ -143,6 +149,13 @@ pub proof fn black_or_white_belies_no_caption(question: Question, own: Color, pa
   spec shade = question.shade_for(own, panel)
   claim every choice in question.choices {
     question.check.topic.sign_in(question.check.picture(choice.stack, shade)) == choice.sign
+  } by {
+    if shade != lavender {
+      only_signs_of_shadows_depend_on_the_shade(
+        question.check.topic,
+        question.check.picture(choice.stack, shade),
+      )
+    }
   }
 }
 

@@ -84,26 +84,29 @@ fn is_clear_in(shade: Color, question: Question, panel: Panel, area_of: [Int]) -
   true
 }
 
-test "a question keeps her color just when its pictures plainly differ in it" {
+test "a question keeps her color just when its pictures plainly differ, and it needs no stroke" {
   set_time_limit(300s)
   own = rgb(each(0x000000, 0x404040, 0x808080, 0xa07850, 0xee7330, 0xfefefe, 0xffffff))
+  is_extreme = [rgb(0x000000), rgb(0xfefefe), white].has(own)
   panels = Shot.all.map(draw_panel)
   counts = panels.map(areas)
   for question in questions_from(Inquiry(Description.usual())) {
     shot = Int(question.check.topic.shot)
     is_clear = is_clear_in(own, question, panels[shot], counts[shot])
-    expect question.shade_for(own, panels[shot]) == if is_clear { own } else { lavender }
-    expect is_clear or question.check.topic is :shadow_reach | :shadow_tone
+    is_of_shadows = question.check.topic is :shadow_reach | :shadow_tone
+    is_kept = is_clear and not (is_extreme and is_of_shadows)
+    expect question.shade_for(own, panels[shot]) == if is_kept { own } else { lavender }
+    expect is_clear or is_of_shadows
   }
 }
 
-test "white hides where shadows land, and black hides how they're blended" {
+test "for white or black, both questions about the shadows are in lavender" {
   panel = draw_panel(:wide)
   inquiry = replay(Inquiry(Description.usual()), [:complete, :fringe])
   reach = inquiry.next_question() else panic("It gave up.")
   tone = replay(inquiry, [:spilling]).next_question() else panic("It gave up.")
   (black, gray) = (rgb(0x000000), rgb(0x808080))
-  expect [white, gray, black].map(own => reach.shade_for(own, panel)) == [lavender, gray, black]
+  expect [white, gray, black].map(own => reach.shade_for(own, panel)) == [lavender, gray, lavender]
   expect [white, gray, black].map(own => tone.shade_for(own, panel)) == [lavender, gray, lavender]
 }
 

@@ -2,7 +2,7 @@
 // its settings, so two pictures with different signs have to look different.
 import ./color { white }
 import ./sample { Shot }
-import ./spot { Picture, Spot }
+import ./spot { Picture, Spot, lavender, unshaded_spots_ignore_the_shade }
 
 // What a question asks someone to look at.
 pub table Topic | shot: Shot {
@@ -79,6 +79,17 @@ pub fn Topic.sign_in(self, picture: Picture) -> Sign {
     :shadow_tone => tone_sign(picture, :shade)
     :light_reach => reach_sign(picture, :light)
     :light_tone => tone_sign(picture, :light)
+  }
+}
+
+pub proof fn only_signs_of_shadows_depend_on_the_shade(topic: Topic, picture: Picture) {
+  require topic is not :shadow_reach | :shadow_tone
+  claim topic.sign_in(picture) == topic.sign_in(Picture { ..picture, shade: lavender })
+
+  prove every spot in topic.probes() {
+    picture.color_of(spot) == Picture { ..picture, shade: lavender }.color_of(spot)
+  } by {
+    unshaded_spots_ignore_the_shade(picture, spot)
   }
 }
 

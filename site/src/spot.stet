@@ -25,7 +25,7 @@ pub table Scenery | color: Color {
 }
 
 const ink = rgb(0x2b1d2e)
-const light = rgb(0xc49a4e)
+pub const light = rgb(0xc49a4e)
 
 // The shadows' paint, unless someone gives their own.
 pub const lavender = rgb(0xb39ddb)
@@ -111,6 +111,11 @@ pub proof fn only_the_shadows_take_the_shade(spot: Spot, settings: Settings, sha
       spot.paint(role, settings, shade) == spot.paint(role, settings, lavender)
     }
   }
+}
+
+pub proof fn unshaded_spots_ignore_the_shade(picture: Picture, spot: Spot) {
+  require not spot.is_shaded
+  claim picture.color_of(spot) == Picture { ..picture, shade: lavender }.color_of(spot)
 }
 
 // Away from the ink, a right stack has no spill off the character and no fringe on it.
