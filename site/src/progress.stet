@@ -57,9 +57,10 @@ pub proof fn no_round_loses_the_real_stack(progress: Progress, files: List<Stack
   claim progress.inquiry.suspects.has(files[files.size - 1])
   claim not progress.inquiry.was_look_overruled
 
-  // It began the round as a candidate, and no true answer rules one out.
+  // It began the round as a candidate.
   prove progress.inquiry.candidates.value.has(files[progress.earlier.size])
 
+  // No true answer rules out a candidate.
   keeps_the_real_stack(progress.inquiry, files[progress.earlier.size])
 }
 
