@@ -241,3 +241,18 @@ test "every question names the paint that its answer is read in, whatever her ow
     expect (check, tab.texts(css(".asking code"))) == (check, paints_behind(check))
   }
 }
+
+test "a choice holds still under a pointer that runs along any of its edges" {
+  set_time_limit(120s)
+  tab = open_tab("/?layers=lines.flats&picks=start")
+  place = css(".choices li:first-child")
+  box = tab.bounding_box(place)
+  (right, bottom) = (box.width - 1.0, box.height - 1.0)
+  for (x, y) in [(100.0, bottom), (right, 100.0), (100.0, 1.0), (1.0, 100.0)] {
+    for nudge in [0.0, 0.1, 0.2] {
+      tab.point_at(place, x + nudge, y + nudge)
+      test_tabs.wait(300ms)
+      expect tab.bounding_box(css(".choices li:first-child .choice")).y == box.y - 2.0
+    }
+  }
+}
