@@ -41,8 +41,9 @@ hgroup p { color: inherit; }
 .choice span { padding: 0.5rem 0.7rem; font-weight: 700; line-height: 1.25; text-align: start; white-space: normal; }
 .choice:focus-visible { outline: 3px solid var(--primary); outline-offset: 5px; }
 
+/* The hover is the list item's, which stays put. The choice would lift out from under the pointer. */
 @media (hover: hover) {
-  .choice:hover { translate: -2px -2px; background: var(--yellow); color: var(--on-yellow); box-shadow: 7px 7px 0 var(--outline); }
+  li:hover > .choice { translate: -2px -2px; background: var(--yellow); color: var(--on-yellow); box-shadow: 7px 7px 0 var(--outline); }
 }
 
 footer { display: flex; flex-wrap: wrap; gap: 0.6rem; align-items: center; margin-top: 0.4rem; }
