@@ -61,8 +61,9 @@ const flags = ["--headless", "--remote-debugging-pipe", `--user-data-dir=${profi
 const chromium = spawn(
   process.env.CHROME_PATH ?? process.env.CHROME ?? "chromium",
   process.env.STET_NO_BROWSER_SANDBOX === "1" ? [...flags, "--no-sandbox"] : flags,
-  { stdio: ["ignore", "ignore", "ignore", "pipe", "pipe"] },
+  { stdio: ["ignore", "ignore", "pipe", "pipe", "pipe"] },
 );
+chromium.stderr.resume();
 process.on("exit", () => chromium.kill());
 setTimeout(() => {
   throw new Error("The page wasn't drawn in two minutes.");
@@ -102,7 +103,9 @@ for (const [name, query] of Object.entries(screens)) {
   if (lost.length > 0) process.exitCode = 1;
 }
 
+// Chromium's helpers outlive it, and write to the profile. They share its stderr, so "close" waits
+// for them too.
 chromium.kill();
-await once(chromium, "exit");
+await once(chromium, "close");
 server.close();
 rmSync(profile, { recursive: true, force: true, maxRetries: 10 });
