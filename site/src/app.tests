@@ -1,5 +1,5 @@
 import test_tabs { css, open_tab }
-import ./page_helpers { her_picks, made_them }
+import ./page_helpers { her_picks, made_them, pick_each, skip_questions, tally, usual_form }
 
 with test_tabs
 
@@ -13,7 +13,7 @@ test "each screen fits a phone, and a new one starts at its top" {
     expect not tab.overflows_horizontally(css("html"))
     expect tab.bounding_box(css(".top-bar")).y >= 0.0
     tab.focus("I can’t tell")
-    tab.click(css("button[aria-label='{pick}']"))
+    pick_each(tab, [pick])
   }
 
   expect not tab.overflows_horizontally(css("html"))
@@ -38,13 +38,10 @@ test "with every layer and no answers at all, everything is left in doubt" {
   tab = open_tab("/")
   tab.click(css("label", text: "Highlights"))
   tab.click("Show me the pictures")
-  for _ in 0..7 {
-    test_tabs.wait(1s)
-    tab.click("I can’t tell")
-  }
+  skip_questions(tab, 7)
 
   // There are 6 mixes for each of four layers, and 5 × 4 × 3 × 2 orders.
-  expect tab.texts(css(".tally")) == ["155,520 of 155,520 possible stacks still fit"]
+  expect tally(tab) == "155,520 of 155,520"
 
   // That's the order, and each dial but the paper.
   expect tab.count(css(".doubts li")) == 8
@@ -52,12 +49,12 @@ test "with every layer and no answers at all, everything is left in doubt" {
 
 test "with the order unticked, each screen after the form is the same however the rows lie" {
   set_time_limit(120s)
-  usual = open_tab("/?layers=lines.shadows.flats.background&picks=start")
+  usual = open_tab("{usual_form}&picks=start")
   shuffled = open_tab("/?layers=background.flats.lines.shadows&picks=start")
   for pick in her_picks {
     expect shuffled.texts(css("main")) == usual.texts(css("main"))
-    usual.click(css("button[aria-label='{pick}']"))
-    shuffled.click(css("button[aria-label='{pick}']"))
+    pick_each(usual, [pick])
+    pick_each(shuffled, [pick])
   }
 
   expect shuffled.texts(css("main")) == usual.texts(css("main"))

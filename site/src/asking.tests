@@ -1,10 +1,14 @@
 import test_tabs { css, open_tab }
+import ./captions {
+  background_missing, bleed, contained, darker, fills_meet, fringe, gaps, lighter, lines_on_white,
+  on_white, opaque, scenery_only, spilling, unseen,
+}
 import ./helpers { order_of }
 import ./description { Description }
 import ./inquiry { Answer, Inquiry }
 import ./page_helpers {
-  after_picking, beside_ear, color_in, expect_picture, heading, her_picks, landmarks, shaded_fur,
-  shaded_sky, shaded_side, sky,
+  after_picking, beside_ear, color_in, expect_picture, fur, heading, her_picks, landmarks,
+  lavender_paint, pick_each, picture_of, shaded_fur, shaded_side, shaded_sky, sky, usual_form,
 }
 import ./question { Check }
 import ./sample { Shot, draw_panel }
@@ -22,7 +26,7 @@ test "the looks come first, and then a layer is hidden" {
     expect tab.texts(css("[aria-current=step]")) == ["Pick the look"]
     expect tab.count(css(".hide-first")) == 0
     headings.push(heading(tab))
-    tab.click(css("button[aria-label='{pick}']"))
+    pick_each(tab, [pick])
   }
 
   expect headings == [
@@ -39,18 +43,16 @@ test "the looks come first, and then a layer is hidden" {
 test "each picture shows what its caption says" {
   set_time_limit(120s)
   tab = after_picking(her_picks[..2])
-  expect color_in(tab, ".choice[aria-label='They stay on the character'] canvas", beside_ear) == sky
-  expect color_in(tab, ".choice[aria-label='They spill past the character'] canvas", beside_ear)
-    == shaded_sky
+  expect color_in(tab, picture_of(contained), beside_ear) == sky
+  expect color_in(tab, picture_of(spilling), beside_ear) == shaded_sky
 }
 
 test "with the lines hidden, an eye leaves a gap or plain fur" {
   set_time_limit(120s)
   tab = after_picking(her_picks[..4])
   eye = (0.69, 0.26)
-  expect color_in(tab, ".choice[aria-label='There are gaps between the colors'] canvas", eye) == sky
-  expect color_in(tab, ".choice[aria-label='The colors meet, with no gaps'] canvas", eye)
-    == (0xee, 0x73, 0x30)
+  expect color_in(tab, picture_of(gaps), eye) == sky
+  expect color_in(tab, picture_of(fills_meet), eye) == fur
 }
 
 test "the tally counts the stacks that still fit" {
@@ -61,7 +63,7 @@ test "the tally counts the stacks that still fit" {
   expect tab.texts(css(".tally")) == ["36 of 36 possible stacks still fit"]
 
   // Only white paper on Normal hides the flats.
-  tab.click(css("button[aria-label='Lines on white, with no flat colors']"))
+  pick_each(tab, [lines_on_white])
   expect tab.texts(css(".tally")) == ["6 of 36 possible stacks still fit"]
 }
 
@@ -89,35 +91,35 @@ test "Back, the browser's Back and a reload all keep the earlier answers" {
 test "changing an earlier answer forgets the ones after it" {
   set_time_limit(120s)
   tab = after_picking(her_picks[..4])
-  tab.click("Change: Edges: A pale fringe runs along the line")
-  tab.click(css("button[aria-label='The color runs past the line']"))
-  expect tab.texts(css(".answer")) == [her_picks[0], "The color runs past the line"]
+  tab.click("Change: Edges: {fringe}")
+  pick_each(tab, [bleed])
+  expect tab.texts(css(".answer")) == [her_picks[0], bleed]
 }
 
 test "a pick in the address that was never on offer doesn't block the next one" {
   set_time_limit(120s)
-  tab = open_tab("/?layers=lines.shadows.flats.background&picks=start.complete.gaps")
-  tab.click(css("button[aria-label='{her_picks[1]}']"))
+  tab = open_tab("{usual_form}&picks=start.complete.gaps")
+  pick_each(tab, [her_picks[1]])
   expect tab.texts(css(".answer")) == her_picks[..2]
 }
 
 test "the trail shows the picture that was picked" {
   set_time_limit(120s)
-  tab = after_picking(["The character is gone"])
+  tab = after_picking([scenery_only])
   expect color_in(tab, ".trail canvas", (0.45, 0.3)) == sky
 }
 
 test "a character on white is only called a fault if there's a background to lose" {
   set_time_limit(120s)
   tab = open_tab("/?layers=lines.flats&picks=start")
-  expect tab.texts(css(".choice"))[0] == "Lines and colors show, on plain white"
+  expect tab.texts(css(".choice"))[0] == on_white
   tab.visit("/?layers=lines.flats.background&picks=start")
-  expect tab.texts(css(".choice"))[1] == "My background has gone missing"
+  expect tab.texts(css(".choice"))[1] == background_missing
 }
 
 test "the banner names the layer that the pictures hide" {
   set_time_limit(120s)
-  tab = after_picking(["The character is gone", "They hardly show, or not at all"])
+  tab = after_picking([scenery_only, unseen])
   expect tab.texts(css(".hide-first b")) == ["In your own file, hide just the background."]
   expect tab.texts(css(".hide-first .eye")) == ["Background"]
   expect color_in(tab, ".choices li:first-child canvas", beside_ear) == (255, 255, 255)
@@ -133,15 +135,11 @@ test "the banner names the layer that the pictures hide" {
 test "each blend mode's picture is over the caption that describes it" {
   set_time_limit(120s)
   tab = after_picking(her_picks[..3])
-  expect tab.texts(css(".choice")) == [
-    "They darken it, and it shows through",
-    "They cover it with one flat color",
-    "They lighten it, and it shows through",
-  ]
+  expect tab.texts(css(".choice")) == [darker, opaque, lighter]
 
   // These are the shade multiplied with the fur, by itself, and screened over the fur.
   expect [1, 2, 3].map(n => color_in(tab, ".choices li:nth-child({n}) canvas", shaded_side))
-    == [shaded_fur, (0xb3, 0x9d, 0xdb), (0xfa, 0xc9, 0xe2)]
+    == [shaded_fur, lavender_paint, (0xfa, 0xc9, 0xe2)]
 }
 
 test "an answer that was given with a layer hidden is shown with it hidden" {
@@ -188,7 +186,7 @@ test "every choice, and every answer in the trail, is drawn from its own stack" 
 
       chosen =
         question.choices.first_where(choice => choice.sign == sign) else panic("It's not on offer.")
-      tab.click(css("button[aria-label='{caption(check, chosen)}']"))
+      pick_each(tab, [caption(check, chosen)])
       expect_picture(
         tab,
         ".trail li:last-child canvas",
@@ -251,6 +249,8 @@ test "a choice holds still under a pointer that runs along any of its edges" {
   for (x, y) in [(100.0, bottom), (right, 100.0), (100.0, 1.0), (1.0, 100.0)] {
     for nudge in [0.0, 0.1, 0.2] {
       tab.point_at(place, x + nudge, y + nudge)
+
+      // This is long enough for the choice to lift, and to drop again if it were going to.
       test_tabs.wait(300ms)
       expect tab.bounding_box(css(".choices li:first-child .choice")).y == box.y - 2.0
     }

@@ -1,14 +1,14 @@
 // The fox in her own color, on each screen after the form.
 import test_tabs { BrowserTab, css, open_tab }
+import ./captions { clean, contained, darker, fills_meet, lighter, opaque, spilling }
 import ./page_helpers {
-  after_picking, beside_ear, changes, color_in, form_in, heading, her_picks, lavender_paint,
-  made_them, pick_each, shaded_fur, shaded_side, shaded_sky, shaded_tail, sky,
+  after_picking, after_picture, before_picture, beside_ear, brown_fur, changes, color_in, form_in,
+  heading, her_changes, her_picks, lavender_paint, made_them, pick_each, picture_of, shaded_fur,
+  shaded_side, shaded_sky, shaded_tail, sky, tally, usual_form,
 }
 
 with test_tabs
 
-const before = "[data-side=Before] canvas"
-const after = "[data-side=After] canvas"
 const in_lavender = "In your paint color, some of these pictures would look alike, so their shadows are lavender for this question."
 const for_a_stroke = "Your paint color is close to black or white, so the shadows are lavender for this question. Please answer about a test stroke."
 const shadow_stroke = "Black or white paint can hide what a layer does. If your shadows are close to either, paint a test stroke on their layer in #B39DDB, from the character out onto the background. Answer about that stroke, and then undo it."
@@ -16,12 +16,9 @@ const light_stroke = "Black or white paint can hide what a layer does. If your h
 
 const black = (0, 0, 0)
 
-// Her brown paint, and the fur and the sky multiplied by it.
+// Her brown paint, and the sky multiplied by it.
 const brown = (0xa0, 0x78, 0x50)
-const brown_fur = (0x95, 0x36, 0x0f)
 const brown_sky = (0x78, 0x6b, 0x4c)
-
-fn tally(tab: BrowserTab) -> List<Text> { tab.texts(css(".tally")) }
 
 fn choice_colors(tab: BrowserTab, place: (F64, F64)) -> List<(Int, Int, Int)> {
   List.filled_by(
@@ -33,12 +30,8 @@ fn choice_colors(tab: BrowserTab, place: (F64, F64)) -> List<(Int, Int, Int)> {
 test "a question is painted in her color" {
   set_time_limit(120s)
   tab = after_picking(her_picks[..3], form: form_in("808080"))
-  expect tally(tab) == ["53 of 5,184 possible stacks still fit"]
-  expect tab.texts(css(".choice")) == [
-    "They darken it, and it shows through",
-    "They cover it with one flat color",
-    "They lighten it, and it shows through",
-  ]
+  expect tally(tab) == "53 of 5,184"
+  expect tab.texts(css(".choice")) == [darker, opaque, lighter]
   expect choice_colors(tab, shaded_side)
     == [(0x77, 0x3a, 0x18), (0x80, 0x80, 0x80), (0xf7, 0xb9, 0x98)]
   expect not tab.is_visible(in_lavender)
@@ -47,15 +40,14 @@ test "a question is painted in her color" {
 test "the fix, its changes, its stacks and the trail are painted in her color" {
   set_time_limit(120s)
   tab = after_picking(her_picks, form: form_in("a07850"))
-  expect tally(tab) == ["15 of 5,184 possible stacks still fit"]
-  expect changes(tab)
-    == ["Grow the flats until they run under the lines", "Clip the shadows to the flats"]
-  for canvas in [before, after, ".trail li:nth-child(2) canvas"] {
+  expect tally(tab) == "15 of 5,184"
+  expect changes(tab) == her_changes
+  for canvas in [before_picture, after_picture, ".trail li:nth-child(2) canvas"] {
     expect color_in(tab, canvas, shaded_side) == brown_fur
   }
 
-  expect color_in(tab, before, beside_ear) == brown_sky
-  expect color_in(tab, after, beside_ear) == sky
+  expect color_in(tab, before_picture, beside_ear) == brown_sky
+  expect color_in(tab, after_picture, beside_ear) == sky
   expect color_in(tab, "canvas[aria-label='Before change 2']", beside_ear) == brown_sky
   expect color_in(tab, "canvas[aria-label='After change 2']", shaded_side) == brown_fur
   for title in ["Your stack", "Corrected stack"] {
@@ -73,19 +65,19 @@ test "whatever her color, each screen's words and the copied steps are the same"
   set_time_limit(120s)
   words = css("hgroup, .choices, .trail, .concluding")
   plain = after_picking([])
-  hers = after_picking([], form: form_in(each("000000", "ee7330", "ffffff")))
+  colored = after_picking([], form: form_in(each("000000", "ee7330", "ffffff")))
   for pick in her_picks {
-    expect hers.texts(words) == plain.texts(words)
-    for tab in [plain, hers] { pick_each(tab, [pick]) }
+    expect colored.texts(words) == plain.texts(words)
+    for tab in [plain, colored] { pick_each(tab, [pick]) }
   }
 
-  expect hers.texts(words) == plain.texts(words)
+  expect colored.texts(words) == plain.texts(words)
   plain.click("Copy the steps")
   steps = plain.copied()
-  hers.click("Copy the steps")
-  expect hers.copied() == steps and hers.is_visible("Copied.")
-  for tab in [plain, hers] { tab.click(made_them) }
-  expect hers.texts(words) == plain.texts(words)
+  colored.click("Copy the steps")
+  expect colored.copied() == steps and colored.is_visible("Copied.")
+  for tab in [plain, colored] { tab.click(made_them) }
+  expect colored.texts(words) == plain.texts(words)
 }
 
 test "black or white is only swapped for lavender in the questions about the shadows" {
@@ -99,7 +91,7 @@ test "black or white is only swapped for lavender in the questions about the sha
 
   pick_each(tab, her_picks[3..])
   expect color_in(tab, ".trail li:nth-child(5) canvas", shaded_side) == black
-  expect color_in(tab, after, shaded_side) == black
+  expect color_in(tab, after_picture, shaded_side) == black
 
   tab.visit("{form_in("ffffff")}&picks=start.complete.fringe")
   expect choice_colors(tab, beside_ear)[..2] == [sky, shaded_sky] and tab.is_visible(for_a_stroke)
@@ -121,21 +113,16 @@ test "an address with no color, or one that can't be read, gives the same fix in
   fix = tab.texts(css("main"))
   tab.visit(
     each(
-      "/?layers=lines.shadows.flats.background&order=unsure&told=&picks=start.complete.fringe.spilling.darker.gaps.spilling",
+      "{usual_form}&order=unsure&told=&picks=start.complete.fringe.spilling.darker.gaps.spilling",
       tab.address().replace("a07850", "mud"),
     )
   )
   expect tab.texts(css("main")) == fix
-  expect color_in(tab, after, shaded_side) == shaded_fur
+  expect color_in(tab, after_picture, shaded_side) == shaded_fur
 }
 
 // All that a question says after its hint.
 fn notes(tab: BrowserTab) -> List<Text> { tab.texts(css(".asking hgroup p + p, .alert")) }
-
-const contained = "They stay on the character"
-const darker = "They darken it, and it shows through"
-const lighter = "They lighten it, and it shows through"
-const fills_meet = "The colors meet, with no gaps"
 
 test "with black shadows, she's asked about a test stroke, and her right file is left alone" {
   set_time_limit(120s)
@@ -146,10 +133,10 @@ test "with black shadows, she's asked about a test stroke, and her right file is
   shaded_scarf = (0.678, 0.944)
   expect choice_colors(tab, shaded_scarf)[0] == black and notes(tab) == []
 
-  pick_each(tab, ["The color meets the line cleanly"])
+  pick_each(tab, [clean])
   for pick in [contained, darker] {
     expect notes(tab) == [shadow_stroke, for_a_stroke]
-    expect color_in(tab, ".choice[aria-label='{pick}'] canvas", shaded_side) == shaded_fur
+    expect color_in(tab, picture_of(pick), shaded_side) == shaded_fur
     pick_each(tab, [pick])
   }
 
@@ -177,13 +164,13 @@ test "very dark shadows on Screen hardly show their spill, and a test stroke fin
   expect heading(tab) == "Where do your shadows land?"
   expect choice_colors(tab, beside_ear)[..2] == [sky, shaded_sky]
   expect notes(tab) == [shadow_stroke, for_a_stroke]
-  pick_each(tab, ["They spill past the character", lighter, fills_meet])
+  pick_each(tab, [spilling, lighter, fills_meet])
   expect changes(tab) == ["Clip the shadows to the flats", "Set the shadows to Multiply"]
 }
 
 test "paint is close to black below 64 and to white above 224, and the fix is the same" {
   set_time_limit(120s)
-  (shade, fur, is_close) = each(
+  (shade, shown, is_close) = each(
     ("3f3f3f", shaded_fur, true),
     ("e1e1e1", shaded_fur, true),
     ("404040", (0x3c, 0x1d, 0x0c), false),
@@ -192,14 +179,13 @@ test "paint is close to black below 64 and to white above 224, and the fix is th
   )
 
   tab = open_tab("{form_in(shade)}&picks=start.complete.fringe.spilling")
-  expect choice_colors(tab, shaded_side)[0] == fur
+  expect choice_colors(tab, shaded_side)[0] == shown
   expected: List<Text> = if is_close { [shadow_stroke, for_a_stroke] } else { [shadow_stroke] }
   expect notes(tab) == expected
   pick_each(tab, her_picks[3..])
-  expect changes(tab)
-    == ["Grow the flats until they run under the lines", "Clip the shadows to the flats"]
+  expect changes(tab) == her_changes
   tab.click(made_them)
-  expect tally(tab) == ["45 of 45 possible stacks still fit"]
+  expect tally(tab) == "45 of 45"
 }
 
 test "a later round asks for the stroke too, and black shadows add no notice to the highlights" {

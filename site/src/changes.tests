@@ -1,9 +1,7 @@
 import test_tabs { css, open_tab }
-import ./page_helpers { color_in, sky }
+import ./page_helpers { changes, color_in, fur, her_changes, her_fix, sky }
 
 with test_tabs
-
-const her_fix = "/?layers=lines.shadows.flats.background&picks=start.complete.fringe.spilling.darker.gaps.spilling"
 
 const halo_and_bleed =
   "/?layers=lines.flats.background&picks=start.complete.fringe_and_bleed.fills_meet"
@@ -67,27 +65,25 @@ fn around_change(
 test "a change to the edges is shown in close-up, and any other on the whole panel" {
   set_time_limit(120s)
   tab = open_tab(her_fix)
-  expect tab.texts(css(".changes h3"))
-    == ["Grow the flats until they run under the lines", "Clip the shadows to the flats"]
+  expect changes(tab) == her_changes
   expect around_change(tab, 1, middle) == [blush, blush]
   expect around_change(tab, 2, middle) == [cream, cream]
 
   tab.visit(halo_and_bleed)
-  expect tab.texts(css(".changes h3"))
+  expect changes(tab)
     == ["Set the line art to Multiply", "Trim the flats back to the middle of the lines"]
   expect around_change(tab, 1, middle) == [blush, blush]
   expect around_change(tab, 2, middle) == [blush, blush]
 
   // Solid white paper is plain to see on the whole panel.
   tab.visit("/?layers=lines.flats&order=known&picks=start.lines_on_white.fills_meet")
-  expect tab.texts(css(".changes h3")) == ["Set the line art to Multiply"]
+  expect changes(tab) == ["Set the line art to Multiply"]
   expect around_change(tab, 1, middle) == [(255, 255, 255), cream]
 }
 
 test "the close-up shows the fringe before its change, and not after" {
   set_time_limit(120s)
   beside_eye = (0.5855, 0.19)
-  fur = (0xee, 0x73, 0x30)
   tab = open_tab(her_fix)
   expect around_change(tab, 1, beside_eye) == [sky, fur]
   tab.visit("/?layers=lines.flats.background&picks=start.complete.fringe.fills_meet")

@@ -1,20 +1,20 @@
 import test_tabs { BrowserTab, css, open_tab }
+import ./captions {
+  clean, complete, contained, darker, fills_meet, lines_buried, on_white, scenery_only, unseen,
+}
 import ./page_helpers {
-  after_picking, beside_ear, changes, color_in, expect_no_changes, heading, her_picks, in_stack,
-  out_of_sight, shaded_fur, shaded_sky, shaded_tail, sky,
+  after_picking, after_picture, before_picture, beside_ear, changes, color_in, expect_no_changes,
+  heading, her_changes, her_picks, in_stack, out_of_sight, shaded_fur, shaded_sky, shaded_tail,
+  skip_questions, sky, tally,
 }
 
 with test_tabs
-
-const before = "[data-side=Before] canvas"
-const after = "[data-side=After] canvas"
 
 test "pale fringes and spilled shadows end in two changes, and pictures that show them" {
   set_time_limit(120s)
   tab = after_picking(her_picks)
   expect heading(tab) == "2 changes should fix it"
-  expect changes(tab)
-    == ["Grow the flats until they run under the lines", "Clip the shadows to the flats"]
+  expect changes(tab) == her_changes
   expect in_stack(tab, "Your stack", "mark") == ["Not clipped", "Fills stop short"]
   expect in_stack(tab, "Corrected stack", "mark") == ["Clipped", "Fills under the lines"]
   expect in_stack(tab, "Corrected stack", ".tags span")
@@ -25,9 +25,9 @@ test "pale fringes and spilled shadows end in two changes, and pictures that sho
   ]
   expect tab.count(css(".alert, .reminder")) == 0
 
-  expect color_in(tab, before, beside_ear) == shaded_sky
-  expect color_in(tab, after, beside_ear) == sky
-  expect color_in(tab, after, shaded_tail) == shaded_fur
+  expect color_in(tab, before_picture, beside_ear) == shaded_sky
+  expect color_in(tab, after_picture, beside_ear) == sky
+  expect color_in(tab, after_picture, shaded_tail) == shaded_fur
   expect color_in(tab, "canvas[aria-label='Before change 2']", beside_ear) == shaded_sky
   expect color_in(tab, "canvas[aria-label='After change 2']", beside_ear) == sky
 }
@@ -68,10 +68,12 @@ test "answers that disagree are pointed out, and Back reopens the last one" {
 test "zooming in on one picture zooms the other" {
   set_time_limit(120s)
   tab = open_tab("/?layers=lines.flats&picks=start.on_white.fringe.gaps")
-  width = tab.bounding_box(css(after)).width
+  width = tab.bounding_box(css(after_picture)).width
   tab.click(css("[data-side=Before] button[aria-label='Zoom in']"))
+
+  // The zoom glides to its new size.
   test_tabs.wait(1s)
-  expect tab.bounding_box(css(after)).width > 1.9 * width
+  expect tab.bounding_box(css(after_picture)).width > 1.9 * width
 }
 
 test "each row of a stack shows its own layer" {
@@ -85,11 +87,9 @@ test "each row of a stack shows its own layer" {
     == (255, 255, 255)
 }
 
-const buried_lines: List<Text> = ["The lines are thin or gone", "The color meets the line cleanly"]
-
 test "line art that may be a scan is set to Multiply once it's over the flats" {
   set_time_limit(120s)
-  tab = after_picking(buried_lines, form: "/?layers=flats.lines&order=known")
+  tab = after_picking([lines_buried, clean], form: "/?layers=flats.lines&order=known")
   expect heading(tab) == "2 changes should fix it"
   expect changes(tab) == ["Move the line art to the top", "Set the line art to Multiply"]
   expect tab.texts(css(".changes h3 + p")) == [
@@ -100,28 +100,29 @@ test "line art that may be a scan is set to Multiply once it's over the flats" {
     == ["Out of place", "Transparent", "Normal"]
   expect in_stack(tab, "Corrected stack", "li:first-child .tags > *")
     == ["Moved", "Transparent", "Multiply"]
-  expect tab.texts(css(".tally")) == ["6 of 36 possible stacks still fit"]
+  expect tally(tab) == "6 of 36"
   expect tab.count(css(".reminder, .doubts")) == 0
 }
 
 test "line art that she says is transparent is only moved" {
   set_time_limit(120s)
-  tab = after_picking(buried_lines, form: "/?layers=flats.lines&order=known&told=lines_clear")
+  tab = after_picking(
+    [lines_buried, clean],
+    form: "/?layers=flats.lines&order=known&told=lines_clear",
+  )
   expect changes(tab) == ["Move the line art to the top"]
   expect in_stack(tab, "Corrected stack", "li:first-child .tags > *")
     == ["Moved", "Transparent", "Normal"]
 }
 
-const healthy_shadows: List<Text> = [
-  "They stay on the character",
-  "They darken it, and it shows through",
-]
-
 const reminder = "Moving a layer can turn clipping on or off. Afterwards, check that the shadows are clipped to the flats, and that nothing else is clipped."
 
 test "a move is followed by a reminder about clipping, which isn't one of the changes" {
   set_time_limit(120s)
-  tab = after_picking(buried_lines + healthy_shadows, form: "/?layers=lines.shadows.flats")
+  tab = after_picking(
+    [lines_buried, clean, contained, darker],
+    form: "/?layers=lines.shadows.flats",
+  )
   expect heading(tab) == "2 changes should fix it"
   expect changes(tab) == ["Move the line art to the top", "Set the line art to Multiply"]
   expect tab.texts(css(".changes ol + .reminder")) == [reminder]
@@ -131,14 +132,7 @@ test "a move is followed by a reminder about clipping, which isn't one of the ch
 
 test "a move that lifts no paper over the flats isn't followed by Multiply" {
   set_time_limit(120s)
-  picks: List<Text> = [
-    "The character is gone",
-    "They hardly show, or not at all",
-    "Lines and colors show, on plain white",
-    "The color meets the line cleanly",
-  ]
-
-  tab = after_picking(picks + healthy_shadows)
+  tab = after_picking([scenery_only, unseen, on_white, clean, contained, darker])
   expect heading(tab) == "1 change should fix it"
   expect changes(tab) == ["Move the background to just under the flats"]
   expect tab.texts(css(".reminder")) == [reminder]
@@ -169,11 +163,7 @@ test "with changes, she's asked to compare, and the doubts come last" {
 test "if she could never tell, the doubts come first, and the trail leads back" {
   set_time_limit(120s)
   tab = after_picking([])
-  for _ in 0..5 {
-    test_tabs.wait(1s)
-    tab.click("I can’t tell")
-  }
-
+  skip_questions(tab, 5)
   expect heading(tab) == "We couldn’t narrow it down"
   expect tab.texts(css("hgroup + .doubts h2")) == ["What to check"]
   expect tab.texts(css(".doubts li")) == [
@@ -197,8 +187,7 @@ test "if she could never tell, the doubts come first, and the trail leads back" 
 
 test "a healthy stack is shown once" {
   set_time_limit(120s)
-  looks: List<Text> = ["Lines, colors and background all show", "The color meets the line cleanly"]
-  tab = after_picking(looks + healthy_shadows + ["The colors meet, with no gaps"])
+  tab = after_picking([complete, clean, contained, darker, fills_meet])
   expect heading(tab) == "We found nothing to change"
   expect_no_changes(tab)
   expect in_stack(tab, "Your stack", "b") == ["Line art", "Shadows", "Flats", "Background"]

@@ -1,6 +1,7 @@
 import test_tabs { css, open_tab }
 import ./page_helpers {
-  color_in, her_picks, lavender_paint, made_them, pick_each, shaded_fur, shaded_side, shaded_tail,
+  brown_fur, color_in, her_picks, lavender_paint, made_them, pick_each, picture_of, shaded_fur,
+  shaded_side, shaded_tail, sky, tally, usual_form,
 }
 
 with test_tabs
@@ -16,7 +17,7 @@ test "layers are added and taken out, and the preview follows" {
   set_time_limit(120s)
   tab = open_tab("/")
   expect rows(tab) == ["Line art", "Shadows", "Flats", "Background"]
-  expect preview_sky(tab) == (0xbf, 0xe4, 0xf2)
+  expect preview_sky(tab) == sky
   tab.click(css("label", text: "Highlights"))
   tab.click(css("label", text: "Background"))
   expect rows(tab) == ["Line art", "Highlights", "Shadows", "Flats"]
@@ -31,7 +32,7 @@ test "a setting shows in the preview, lasts through a reload and can be taken ba
   expect tab.value("Line art: Between the lines") == "lines_on_white"
   expect preview_sky(tab) == (255, 255, 255)
   tab.type("Line art: Between the lines", "Not sure")
-  expect preview_sky(tab) == (0xbf, 0xe4, 0xf2)
+  expect preview_sky(tab) == sky
 }
 
 test "moving a layer says that the order is known, and unticking that leaves the rows" {
@@ -50,11 +51,11 @@ test "moving a layer says that the order is known, and unticking that leaves the
 }
 
 // The tally that she'd start with. This comes back to the form.
-fn first_tally(tab: test_tabs.BrowserTab) -> List<Text> {
+fn first_tally(tab: test_tabs.BrowserTab) -> Text {
   tab.click("Show me the pictures")
-  tally = tab.texts(css(".tally"))
+  numbers = tally(tab)
   tab.click("Change your layers")
-  tally
+  numbers
 }
 
 test "adding a layer unticks the order and keeps the rows, and taking one out leaves the tick" {
@@ -66,26 +67,26 @@ test "adding a layer unticks the order and keeps the rows, and taking one out le
   expect rows(tab) == ["Shadows", "Line art", "Flats"]
   expect tab.is_checked("My layers are in the order below")
 
-  hers: List<Text> = ["Shadows", "Line art", "Flats", "Background"]
+  dragged: List<Text> = ["Shadows", "Line art", "Flats", "Background"]
   tab.click(css("label", text: "Background"))
   expect not tab.is_checked("My layers are in the order below")
-  expect rows(tab) == hers
+  expect rows(tab) == dragged
   tab.reload()
   expect not tab.is_checked("My layers are in the order below")
-  expect rows(tab) == hers
-  expect first_tally(tab) == ["5,184 of 5,184 possible stacks still fit"]
+  expect rows(tab) == dragged
+  expect first_tally(tab) == "5,184 of 5,184"
 
   tab.click("My layers are in the order below")
-  expect rows(tab) == hers
-  expect first_tally(tab) == ["216 of 216 possible stacks still fit"]
+  expect rows(tab) == dragged
+  expect first_tally(tab) == "216 of 216"
   tab.click(css("label", text: "Shadows"))
-  expect rows(tab) == hers[1..]
+  expect rows(tab) == dragged[1..]
   expect tab.is_checked("My layers are in the order below")
 }
 
 test "at 1280 by 800, the usual rows and the way on all show without scrolling" {
   set_time_limit(120s)
-  tab = open_tab("/?layers=lines.shadows.flats.background&order={each("unsure", "known")}")
+  tab = open_tab("{usual_form}&order={each("unsure", "known")}")
   tab.resize(1280, 800)
   list = tab.bounding_box(css(".layer-list"))
   bar = tab.bounding_box(css(".form footer"))
@@ -149,9 +150,8 @@ test "her color lasts into round 2 and back to her layers, until she unticks Sha
   pick_each(tab, her_picks)
   tab.click(made_them)
   tab.reload()
-  expect tab.texts(css(".tally")) == ["45 of 45 possible stacks still fit"]
-  expect color_in(tab, ".choice[aria-label='{her_picks[0]}'] canvas", shaded_side)
-    == (0x95, 0x36, 0x0f)
+  expect tally(tab) == "45 of 45"
+  expect color_in(tab, picture_of(her_picks[0]), shaded_side) == brown_fur
 
   tab.click("Change your layers")
   expect tab.value("Paint color") == "#a07850"

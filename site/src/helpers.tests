@@ -1,7 +1,14 @@
 import ./order { Order, Role }
-import ./stack { Settings, Stack }
+import ./sign { Sign }
+import ./stack { Effect, Settings, Stack }
 
 pub const usual: List<Role> = [:lines, :shadows, :flats, :background]
+
+// Shadows that aren't clipped.
+pub const spilled = Effect { blend: :multiply, is_clipped: false }
+
+// The picks of the spec's colorist, who has pale fringes and shadows that spill.
+pub const her_signs: List<Sign?> = [:complete, :fringe, :spilling, :darker, :gaps, :spilling]
 
 pub fn order_of(roles: [Role]) -> Order { Order.of(roles) else panic("That isn't an order.") }
 

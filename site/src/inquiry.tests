@@ -1,9 +1,11 @@
 import ./advice { instruction }
 import ./dial { Setting }
-import ./helpers { every_layer_set, order_from, order_of, permutations, stack_of, usual }
+import ./helpers {
+  every_layer_set, her_signs, order_from, order_of, permutations, spilled, stack_of, usual,
+}
 import ./order { Role }
 import ./sign { Topic }
-import ./stack { Effect, Settings }
+import ./stack { Settings }
 
 fn after(signs: [Sign?], description: Description = Description.usual()) -> Inquiry {
   var inquiry = Inquiry(description)
@@ -20,10 +22,8 @@ fn offered(inquiry: Inquiry) -> List<Sign> {
   question.choices.map(choice => choice.sign)
 }
 
-const spilled = Effect { blend: :multiply, is_clipped: false }
-
 test "fringes and spilled shadows, with gaps under the lines, are short fills and no clipping" {
-  inquiry = after([:complete, :fringe, :spilling, :darker, :gaps, :spilling])
+  inquiry = after(her_signs)
   expect inquiry.next_question() is none
   expect inquiry.diagnosis()
     == stack_of(usual, settings: Settings { edge: :short, shadows: spilled })

@@ -1,10 +1,8 @@
 import ./advice { instruction, thing_to_check }
 import ./colorist { after_checking, after_doing, after_reclipping, after_slipping }
-import ./helpers { order_from, stack_of, usual }
+import ./helpers { order_from, spilled, stack_of, usual }
 import ./repair { repair }
 import ./stack { Effect, Settings }
-
-const spilled = Effect { blend: :multiply, is_clipped: false }
 
 test "every stack with all the changes made comes before any slip, and growing doesn't trim" {
   short = stack_of(usual, settings: Settings { edge: :short, shadows: spilled })

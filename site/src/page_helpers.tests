@@ -1,15 +1,18 @@
-import test_tabs { BrowserTab, css, open_tab }
+// What the page tests share: ways to get to a screen, and to read it back.
+import test_tabs { BrowserTab, css, open_tab, wait }
+import ./captions { complete, darker, fringe, gaps, spilling }
 import ./panel { Panel }
 import ./spot { Picture, Spot }
 
+pub const usual_form = "/?layers=lines.shadows.flats.background"
+
 // The spec's colorist, who has pale fringes and shadows that spill.
-pub const her_picks: List<Text> = [
-  "Lines, colors and background all show",
-  "A pale fringe runs along the line",
-  "They spill past the character",
-  "They darken it, and it shows through",
-  "There are gaps between the colors",
-  "They spill past the character",
+pub const her_picks: List<Text> = [complete, fringe, spilling, darker, gaps, spilling]
+pub const her_fix = "{usual_form}&picks=start.complete.fringe.spilling.darker.gaps.spilling"
+
+pub const her_changes: List<Text> = [
+  "Grow the flats until they run under the lines",
+  "Clip the shadows to the flats",
 ]
 
 // `form` is the address of the form, as she has filled it in.
@@ -22,6 +25,25 @@ pub fn after_picking(picks: [Text], form: Str = "/") -> BrowserTab {
 
 pub fn pick_each(tab: BrowserTab, picks: [Text]) {
   for pick in picks { tab.click(css("button[aria-label='{pick}']")) }
+}
+
+// The page takes two quick presses in one place for a double click, and drops the second if another
+// control has come to be there. A test is that quick unless it pauses, and a person isn't.
+pub fn avoid_a_double_click() { wait(1s) }
+
+pub fn skip_questions(tab: BrowserTab, count: Int) {
+  for _ in 0..count {
+    avoid_a_double_click()
+    tab.click("I can’t tell")
+  }
+}
+
+// The tally's two numbers, as in "15 of 5,184". This checks the words that follow them.
+pub fn tally(tab: BrowserTab) -> Text {
+  [sentence] = tab.texts(css(".tally")) else panic("There's one tally.")
+  (numbers, rest) = sentence.cut_text(" possible stacks ")
+  expect rest == if numbers.starts_with("1 of") { "still fits" } else { "still fit" }
+  numbers
 }
 
 pub fn heading(tab: BrowserTab) -> Text { tab.texts(css("h1")).join("") }
@@ -43,6 +65,12 @@ pub fn expect_no_changes(tab: BrowserTab) {
   expect tab.is_visible(out_of_sight) and not tab.is_visible(made_them)
 }
 
+pub const before_picture = "[data-side=Before] canvas"
+pub const after_picture = "[data-side=After] canvas"
+
+// The canvas of the choice that has this caption.
+pub fn picture_of(caption: Str) -> Text { ".choice[aria-label='{caption}'] canvas" }
+
 // The color of a canvas at a place that's given in fractions of its width and height.
 pub fn color_in(tab: BrowserTab, selector: Str, place: (F64, F64)) -> (Int, Int, Int) {
   box = tab.bounding_box(css(selector))
@@ -56,11 +84,15 @@ pub const shaded_tail = (0.72, 0.886)
 pub const shaded_side = (0.5625, 0.79)
 pub const sky = (0xbf, 0xe4, 0xf2)
 pub const shaded_sky = (0x86, 0x8c, 0xd0)
+pub const fur = (0xee, 0x73, 0x30)
 pub const shaded_fur = (0xa7, 0x47, 0x29)
 pub const lavender_paint = (0xb3, 0x9d, 0xdb)
 
+// The fur under shadows that are painted in #A07850.
+pub const brown_fur = (0x95, 0x36, 0x0f)
+
 // The usual form, with these six hex digits for the shadows' color.
-pub fn form_in(shade: Str) -> Text { "/?layers=lines.shadows.flats.background&shade={shade}" }
+pub fn form_in(shade: Str) -> Text { "{usual_form}&shade={shade}" }
 
 // A place for each large spot of the panel. It's `margin` pixels inside the spot, so that shrinking
 // the picture doesn't mix in the colors around it.

@@ -1,10 +1,8 @@
 import ./advice { instruction, thing_to_check }
 import ./colorist { after_checking, after_doing, after_obeying, after_reclipping, after_slipping }
 import ./dial { Setting }
-import ./helpers { order_from, order_of, permutations, usual }
+import ./helpers { her_signs, order_from, order_of, permutations, usual }
 import ./order { Role }
-
-const hers: List<Sign?> = [:complete, :fringe, :spilling, :darker, :gaps, :spilling]
 
 fn after(rounds: [List<Sign?>]) -> Progress { replay_rounds(Progress(Description.usual()), rounds) }
 
@@ -13,21 +11,21 @@ fn instructions(progress: Progress) -> List<Text> {
 }
 
 test "the next round starts afresh, among what she may have now" {
-  progress = after([hers, []])
-  expect progress.round() == 2 and progress.picks() == [hers, []]
+  progress = after([her_signs, []])
+  expect progress.round() == 2 and progress.picks() == [her_signs, []]
   expect progress.inquiry.candidates.size == 45 and progress.inquiry.suspects.size == 45
   expect progress.inquiry.next_question()?.check.topic == :whole
 }
 
 test "there's no next round while a question is left, or with nothing to change" {
-  expect after([hers[..5], []]).round() == 1
+  expect after([her_signs[..5], []]).round() == 1
   expect after([[:complete, :clean, :contained, :darker, :fills_meet], []]).round() == 1
 }
 
 test "rounds are replayed up to the first step that wasn't on offer" {
-  expect after([hers[..5], [:spilling]]).picks() == [hers[..5]]
-  expect after([hers + [none], [:complete]]).picks() == [hers]
-  expect after([hers, [:complete, :gaps, :clean], []]).picks() == [hers, [:complete]]
+  expect after([her_signs[..5], [:spilling]]).picks() == [her_signs[..5]]
+  expect after([her_signs + [none], [:complete]]).picks() == [her_signs]
+  expect after([her_signs, [:complete, :gaps, :clean], []]).picks() == [her_signs, [:complete]]
 }
 
 test "hiding the line art overrules only this round's edges" {
@@ -36,14 +34,15 @@ test "hiding the line art overrules only this round's edges" {
   expect not after([overruled, []]).inquiry.was_look_overruled
 
   // The gaps were there all along, and edges that look clean don't hide that in round 2 either.
-  again = after([hers, [:complete, :clean, :contained, :gaps]])
+  again = after([her_signs, [:complete, :clean, :contained, :gaps]])
   expect again.inquiry.was_look_overruled
   expect instructions(again) == ["Grow the flats until they run under the lines"]
 }
 
 test "there's no limit on rounds" {
   still_short: List<Sign?> = [:complete, :fringe, :gaps]
-  progress = after([hers, [:complete, :fringe, :contained, :gaps]] + List.filled(300, still_short))
+  progress =
+    after([her_signs, [:complete, :fringe, :contained, :gaps]] + List.filled(300, still_short))
   expect progress.round() == 302
   expect instructions(progress) == ["Grow the flats until they run under the lines"]
 }

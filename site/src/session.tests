@@ -1,27 +1,16 @@
 // Going from round to round, as she sees it on the page.
 import test_tabs { BrowserTab, css, open_tab }
+import ./captions {
+  behind, bleed, clean, colors_solid, complete, contained, darker, fills_meet, fringe, gaps,
+  lighter, lines_buried, lines_on_white, opaque, spilling, unseen,
+}
 import ./page_helpers {
-  after_picking, beside_ear, changes, color_in, expect_no_changes, form_in, heading, her_picks,
-  in_stack, made_them, out_of_sight, pick_each, shaded_side, shaded_sky, sky,
+  after_picking, avoid_a_double_click, before_picture, beside_ear, brown_fur, changes, color_in,
+  expect_no_changes, form_in, heading, her_fix, her_picks, in_stack, made_them, out_of_sight,
+  pick_each, picture_of, shaded_side, shaded_sky, skip_questions, sky, tally,
 }
 
 with test_tabs
-
-const her_fix = "/?layers=lines.shadows.flats.background&picks=start.complete.fringe.spilling.darker.gaps.spilling"
-
-const all_show = "Lines, colors and background all show"
-const clean = "The color meets the line cleanly"
-const fringe = "A pale fringe runs along the line"
-const contained = "They stay on the character"
-const spilling = "They spill past the character"
-const darker = "They darken it, and it shows through"
-const lighter = "They lighten it, and it shows through"
-const unseen = "They hardly show, or not at all"
-const fills_meet = "The colors meet, with no gaps"
-
-fn tally(tab: BrowserTab) -> Text {
-  tab.texts(css(".tally")).join("").words().list()[..3].join(" ")
-}
 
 // The spec's colorist, once she has grown her flats and clipped her shadows.
 fn in_round_two() -> BrowserTab {
@@ -38,7 +27,7 @@ test "going on opens the next round, which a reload and the browser's Back both 
   expect tab.count(css(".choice")) == 2 and tally(tab) == "45 of 45"
   expect not tab.is_visible(made_them)
 
-  pick_each(tab, [all_show])
+  pick_each(tab, [complete])
   tab.reload()
   expect heading(tab) == "Zoom in on a line. Which is closest?"
   tab.back()
@@ -65,7 +54,7 @@ test "an edited address is followed up to its first step that wasn't on offer" {
 
   tab.visit("{her_fix}.changed.changed.complete")
   expect tally(tab) == "45 of 45"
-  pick_each(tab, [all_show])
+  pick_each(tab, [complete])
   expect tab.address().ends_with(".spilling.changed.complete")
 }
 
@@ -74,7 +63,7 @@ fn trail(tab: BrowserTab) -> List<Text> { tab.texts(css(".trail :is(.answer, .ma
 
 test "the trail keeps each round's answers and pictures, and its row reopens the fix between them" {
   set_time_limit(120s)
-  second: List<Text> = [all_show, clean, contained, fills_meet]
+  second: List<Text> = [complete, clean, contained, fills_meet]
   tab = in_round_two()
   pick_each(tab, second)
   for _ in 0..2 {
@@ -95,9 +84,9 @@ test "reopening an answer of any round forgets all that came after it" {
   tab = open_tab("{her_fix}.changed.complete.fringe.contained.fills_meet.changed")
   expect trail(tab)
     == her_picks
-      + ["You made 2 changes", all_show, fringe, contained, fills_meet, "You made 1 change"]
+      + ["You made 2 changes", complete, fringe, contained, fills_meet, "You made 1 change"]
   tab.click("Change: Where shadows land: {contained}")
-  expect trail(tab) == her_picks + ["You made 2 changes", all_show, fringe]
+  expect trail(tab) == her_picks + ["You made 2 changes", complete, fringe]
   tab.click(css(".trail li:nth-child(3) button"))
   expect trail(tab) == her_picks[..1]
   expect heading(tab) == "Zoom in on a line. Which is closest?"
@@ -106,7 +95,7 @@ test "reopening an answer of any round forgets all that came after it" {
 test "the same kind of screen in another round is a new screen, whose heading has the focus" {
   set_time_limit(120s)
   tab = open_tab("{her_fix}.changed")
-  tab.click("Change: Whole panel: {all_show}")
+  tab.click("Change: Whole panel: {complete}")
   expect tab.count(css(".choice")) == 7 and tab.is_focused(css("h1"))
 
   tab.visit("{her_fix}.changed.complete.fringe.contained.fills_meet")
@@ -121,11 +110,6 @@ const asked_before =
 
 fn notices(tab: BrowserTab) -> List<Text> { tab.texts(css(".changes .again")) }
 
-fn skip_question(tab: BrowserTab) {
-  test_tabs.wait(1s)
-  tab.click("I can’t tell")
-}
-
 test "each later screen shows its round, and its questions are about her file as it is now" {
   set_time_limit(120s)
   as_it_is = "Look at your file as it is now."
@@ -137,7 +121,7 @@ test "each later screen shows its round, and its questions are about her file as
 
   expect round(tab) == []
   tab.click(made_them)
-  for pick in [all_show, clean, contained, fills_meet] {
+  for pick in [complete, clean, contained, fills_meet] {
     expect round(tab) == ["Round 2"] and tab.is_visible(as_it_is)
     pick_each(tab, [pick])
   }
@@ -177,13 +161,13 @@ test "Start over in round 2 forgets her color, and the browser's Back returns to
 
   tab.back()
   expect round(tab) == ["Round 2"] and tally(tab) == "45 of 45"
-  expect color_in(tab, ".choice[aria-label='{all_show}'] canvas", shaded_side) == (0x95, 0x36, 0x0f)
+  expect color_in(tab, picture_of(complete), shaded_side) == brown_fur
 }
 
 test "it worked" {
   set_time_limit(120s)
   tab = in_round_two()
-  pick_each(tab, [all_show, clean, contained, fills_meet])
+  pick_each(tab, [complete, clean, contained, fills_meet])
   expect heading(tab) == "That should have fixed it" and tally(tab) == "4 of 45"
   expect tab.count(css(".doubts")) == 0
   expect_no_changes(tab)
@@ -193,12 +177,12 @@ test "it worked" {
 test "a halo was hiding behind the short fills" {
   set_time_limit(120s)
   tab = in_round_two()
-  pick_each(tab, [all_show, fringe, contained, fills_meet])
+  pick_each(tab, [complete, fringe, contained, fills_meet])
   expect heading(tab) == "1 more change should fix it" and tally(tab) == "1 of 45"
   expect changes(tab) == ["Set the line art to Multiply"] and notices(tab) == []
   expect in_stack(tab, "Your stack", ".tags > *")
     == ["White, erased", "Normal", "Multiply", "Clipped", "Fills under the lines", "Normal"]
-  expect color_in(tab, "[data-side=Before] canvas", beside_ear) == sky
+  expect color_in(tab, before_picture, beside_ear) == sky
   expect not tab.is_visible(out_of_sight)
 
   tab.click(made_them)
@@ -210,7 +194,7 @@ test "a halo was hiding behind the short fills" {
 test "a step didn't take" {
   set_time_limit(120s)
   tab = in_round_two()
-  pick_each(tab, [all_show, fringe, contained, "There are gaps between the colors"])
+  pick_each(tab, [complete, fringe, contained, gaps])
   expect tally(tab) == "10 of 45"
   expect changes(tab) == ["Grow the flats until they run under the lines"]
   expect notices(tab) == [asked_before]
@@ -231,7 +215,7 @@ test "a step didn't take" {
 test "if she can't tell in a later round, it couldn't be narrowed down, and there's no going on" {
   set_time_limit(120s)
   tab = in_round_two()
-  for _ in 0..5 { skip_question(tab) }
+  skip_questions(tab, 5)
   expect heading(tab) == "We couldn’t narrow it down" and tally(tab) == "45 of 45"
   expect tab.texts(css("hgroup + .doubts h2")) == ["What to check"]
   expect tab.texts(css(".doubts li")) == [
@@ -250,13 +234,13 @@ test "if she can't tell in a later round, it couldn't be narrowed down, and ther
 test "a scan hid sloppy fills" {
   set_time_limit(120s)
   tab = after_picking([
-    "Lines on white, with no flat colors", "They hardly show, or not at all", fills_meet,
-    "The colors are solid", contained, darker,
+    lines_on_white, unseen, fills_meet,
+    colors_solid, contained, darker,
   ])
   expect changes(tab) == ["Set the line art to Multiply"]
   tab.click(made_them)
   expect tally(tab) == "4 of 4"
-  pick_each(tab, [all_show, "The color runs past the line"])
+  pick_each(tab, [complete, bleed])
   expect changes(tab) == ["Trim the flats back to the middle of the lines"]
   expect tally(tab) == "1 of 4"
 }
@@ -264,7 +248,6 @@ test "a scan hid sloppy fills" {
 test "a move undid her clipping, or wasn't made" {
   set_time_limit(120s)
   move = "Move the shadows to just under the line art"
-  only_around = "They’re only around the character"
   tab = after_picking(
     [clean, fills_meet],
     form: "/?layers=lines.flats.shadows.background&order=known&told=lines_clear.lines_normal.flats_normal.shadows_multiply.shadows_clipped",
@@ -272,14 +255,14 @@ test "a move undid her clipping, or wasn't made" {
   expect changes(tab) == [move]
   tab.click(made_them)
   expect tally(tab) == "4 of 4"
-  expect tab.texts(css(".choice")) == [contained, spilling, only_around]
+  expect tab.texts(css(".choice")) == [contained, spilling, behind]
 
   pick_each(tab, [spilling])
   expect changes(tab) == ["Clip the shadows to the flats"] and notices(tab) == []
   expect in_stack(tab, "Your stack", "mark") == ["Not clipped"]
 
   tab.back()
-  pick_each(tab, [only_around])
+  pick_each(tab, [behind])
 
   // Shadows that are still clipped to the background are hidden along with it.
   expect tab.texts(css(".hide-first .eye")) == ["Background"]
@@ -287,7 +270,7 @@ test "a move undid her clipping, or wasn't made" {
   expect changes(tab) == [move] and notices(tab) == [asked_before]
 
   tab.back()
-  pick_each(tab, [only_around])
+  pick_each(tab, [behind])
   expect changes(tab) == [move, "Clip the shadows to the flats"] and notices(tab) == [asked_before]
 }
 
@@ -304,11 +287,11 @@ test "a change is only compared with the round just before it" {
 
 test "a skipped question comes back" {
   set_time_limit(120s)
-  tab = after_picking([all_show, clean, spilling])
-  skip_question(tab)
+  tab = after_picking([complete, clean, spilling])
+  skip_questions(tab, 1)
   pick_each(tab, [fills_meet, spilling])
   expect tab.texts(css(".hide-first .eye")) == ["Background"]
-  test_tabs.wait(1s)
+  avoid_a_double_click()
   pick_each(tab, [spilling])
   expect changes(tab) == ["Clip the shadows to the flats"]
   tab.click(made_them)
@@ -316,7 +299,7 @@ test "a skipped question comes back" {
 
   pick_each(tab, [contained])
   expect heading(tab) == "What do your shadows do to the color?"
-  pick_each(tab, ["They cover it with one flat color"])
+  pick_each(tab, [opaque])
   expect changes(tab) == ["Set the shadows to Multiply"] and tally(tab) == "4 of 32"
   tab.back()
   pick_each(tab, [darker])
@@ -359,7 +342,7 @@ test "she clips her highlights as reminded, and her halo is still found" {
   expect heading(tab) == "4 changes should fix it" and tab.count(css(".reminder")) == 1
   tab.click(made_them)
   expect tally(tab) == "104 of 104"
-  pick_each(tab, [all_show, fringe, contained, lighter, fills_meet])
+  pick_each(tab, [complete, fringe, contained, lighter, fills_meet])
   expect changes(tab) == ["Set the line art to Multiply"] and warnings_and_doubts(tab) == []
 
   tab.click(made_them)
@@ -375,7 +358,7 @@ test "she clips her shadows as reminded, and is offered their look" {
   expect heading(tab) == "2 changes should fix it"
   tab.click(made_them)
   expect tally(tab) == "48 of 48"
-  pick_each(tab, ["The lines are thin or gone"])
+  pick_each(tab, [lines_buried])
   expect tab.texts(css(".choice")).has(contained)
   pick_each(tab, [contained, darker])
   expect changes(tab) == ["Move the line art to the top"]
@@ -405,7 +388,7 @@ test "one move unclips both her shadows and her highlights" {
   expect heading(tab) == "1 change should fix it"
   tab.click(made_them)
   expect tally(tab) == "128 of 128"
-  pick_each(tab, [all_show, spilling, spilling])
+  pick_each(tab, [complete, spilling, spilling])
   expect changes(tab) == ["Clip the shadows to the flats", "Clip the highlights to the flats"]
 }
 
@@ -419,9 +402,9 @@ test "she puts the order right as a doubt says, and her solid shadows are still 
     == "Make sure that your layers end up in the corrected stack’s order."
   tab.click(made_them)
   expect tally(tab) == "392 of 392"
-  pick_each(tab, [all_show, clean, contained])
+  pick_each(tab, [complete, clean, contained])
   expect heading(tab) == "What do your shadows do to the color?"
-  pick_each(tab, ["They cover it with one flat color"])
+  pick_each(tab, [opaque])
   expect changes(tab) == ["Set the shadows to Multiply"]
 }
 

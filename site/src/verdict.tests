@@ -1,23 +1,21 @@
 import ./description { Description }
 import ./dial { Setting }
-import ./helpers { order_from, order_of, stack_of, usual }
+import ./helpers { her_signs, order_from, order_of, stack_of, usual }
 import ./order { Role }
 import ./sign { Sign, Topic }
 import ./spot { Picture }
 import ./stack { Effect, Settings }
 import ./progress { replay }
 
-const hers: List<Sign?> = [:complete, :fringe, :spilling, :darker, :gaps, :spilling]
-
 test "short fills can hide a halo or a wrong order, so those stay in doubt" {
-  verdict = conclude(replay(Inquiry(Description.usual()), hers))
+  verdict = conclude(replay(Inquiry(Description.usual()), her_signs))
   expect verdict.repair.changes() == [:tuck_fills, :clip(:shadows)]
   expect verdict.doubts == [:setting(:lines_multiply), :order]
 }
 
 test "nothing is in doubt once the order and the paper are known" {
   description = Description { order: order_of(usual), is_order_known: true, told: [:lines_clear] }
-  verdict = conclude(replay(Inquiry(description), hers))
+  verdict = conclude(replay(Inquiry(description), her_signs))
   expect verdict.repair.changes() == [:tuck_fills, :clip(:shadows)]
   expect verdict.doubts == []
 }
