@@ -1,5 +1,7 @@
 import test_tabs { css, open_tab }
-import ./page_helpers { her_picks, made_them, pick_each, skip_questions, tally, usual_form }
+import ./page_helpers {
+  after_picking, form_in, her_picks, made_them, pick_each, skip_questions, tally, usual_form,
+}
 
 with test_tabs
 
@@ -60,4 +62,23 @@ test "with the order unticked, each screen after the form is the same however th
   expect shuffled.texts(css("main")) == usual.texts(css("main"))
   shuffled.visit("/?layers=background.flats.lines.shadows&order=known&picks=start")
   expect shuffled.has_text(css(".trail"), "Background, Flats, Line art, Shadows")
+}
+
+test "whatever her color, each screen's words and the copied steps are the same" {
+  set_time_limit(120s)
+  words = css("hgroup, .choices, .trail, .concluding")
+  plain = after_picking([])
+  colored = after_picking([], form: form_in(each("000000", "ee7330", "ffffff")))
+  for pick in her_picks {
+    expect colored.texts(words) == plain.texts(words)
+    for tab in [plain, colored] { pick_each(tab, [pick]) }
+  }
+
+  expect colored.texts(words) == plain.texts(words)
+  plain.click("Copy the steps")
+  steps = plain.copied()
+  colored.click("Copy the steps")
+  expect colored.copied() == steps and colored.is_visible("Copied.")
+  for tab in [plain, colored] { tab.click(made_them) }
+  expect colored.texts(words) == plain.texts(words)
 }

@@ -3,9 +3,9 @@ import ./captions {
   clean, complete, contained, darker, fills_meet, lines_buried, on_white, scenery_only, unseen,
 }
 import ./page_helpers {
-  after_picking, after_picture, before_picture, beside_ear, changes, color_in, expect_no_changes,
-  heading, her_changes, her_picks, in_stack, out_of_sight, shaded_fur, shaded_sky, shaded_tail,
-  skip_questions, sky, tally,
+  after_picking, after_picture, before_picture, beside_ear, brown_fur, changes, color_in,
+  expect_no_changes, form_in, heading, her_changes, her_picks, in_stack, out_of_sight, shaded_fur,
+  shaded_side, shaded_sky, shaded_tail, skip_questions, sky, tally,
 }
 
 with test_tabs
@@ -208,4 +208,32 @@ test "it only couldn't narrow it down with no changes, some doubts and a skipped
   tab.visit("/?layers=lines.flats.background&picks=start.complete.fringe.unsure")
   expect heading(tab) == "1 change should fix it"
   expect tab.texts(css(".doubts h2")) == ["If it still looks wrong"]
+}
+
+// Her brown paint, and the sky multiplied by it.
+const brown = (0xa0, 0x78, 0x50)
+const brown_sky = (0x78, 0x6b, 0x4c)
+
+test "the fix, its changes, its stacks and the trail are painted in her color" {
+  set_time_limit(120s)
+  tab = after_picking(her_picks, form: form_in("a07850"))
+  expect tally(tab) == "15 of 5,184"
+  expect changes(tab) == her_changes
+  for canvas in [before_picture, after_picture, ".trail li:nth-child(2) canvas"] {
+    expect color_in(tab, canvas, shaded_side) == brown_fur
+  }
+
+  expect color_in(tab, before_picture, beside_ear) == brown_sky
+  expect color_in(tab, after_picture, beside_ear) == sky
+  expect color_in(tab, "canvas[aria-label='Before change 2']", beside_ear) == brown_sky
+  expect color_in(tab, "canvas[aria-label='After change 2']", shaded_side) == brown_fur
+  for title in ["Your stack", "Corrected stack"] {
+    expect color_in(tab, "[aria-label='{title}'] li:nth-child(2) canvas", shaded_tail) == brown
+  }
+}
+
+test "an ending with no changes is painted in her color" {
+  set_time_limit(120s)
+  tab = open_tab("{form_in("a07850")}&picks=start.complete.clean.contained.darker.fills_meet")
+  expect color_in(tab, "[data-side='Our fox in your stack'] canvas", shaded_side) == brown_fur
 }

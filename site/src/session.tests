@@ -5,9 +5,10 @@ import ./captions {
   lighter, lines_buried, lines_on_white, opaque, spilling, unseen,
 }
 import ./page_helpers {
-  after_picking, avoid_a_double_click, before_picture, beside_ear, brown_fur, changes, color_in,
-  expect_no_changes, form_in, heading, her_fix, her_picks, in_stack, made_them, out_of_sight,
-  pick_each, picture_of, shaded_side, shaded_sky, skip_questions, sky, tally,
+  after_picking, after_picture, avoid_a_double_click, before_picture, beside_ear, brown_fur,
+  changes, color_in, expect_no_changes, form_in, heading, her_fix, her_picks, in_stack, made_them,
+  out_of_sight, pick_each, picture_of, shaded_fur, shaded_side, shaded_sky, skip_questions, sky,
+  tally, usual_form,
 }
 
 with test_tabs
@@ -414,4 +415,18 @@ test "a round opens after five layers, eight doubts and hardly an answer" {
   expect tab.count(css(".doubts li")) == 8
   tab.click(made_them)
   expect round(tab) == ["Round 2"] and tally(tab) == "82,944 of 82,944"
+}
+
+test "an address with no color, or one that can't be read, gives the same fix in lavender" {
+  set_time_limit(120s)
+  tab = after_picking(her_picks, form: form_in("a07850"))
+  fix = tab.texts(css("main"))
+  tab.visit(
+    each(
+      "{usual_form}&order=unsure&told=&picks=start.complete.fringe.spilling.darker.gaps.spilling",
+      tab.address().replace("a07850", "mud"),
+    )
+  )
+  expect tab.texts(css("main")) == fix
+  expect color_in(tab, after_picture, shaded_side) == shaded_fur
 }
