@@ -1,6 +1,9 @@
+// The top bar, and what holds of every screen.
 import test_tabs { css, open_tab }
+import ./captions { clean, complete, contained, fills_meet }
 import ./page_helpers {
-  after_picking, form_in, her_picks, made_them, pick_each, skip_questions, tally, usual_form,
+  after_picking, form_in, heading, her_fix, her_picks, made_them, pick_each, round_label,
+  skip_questions, tally, usual_form,
 }
 
 with test_tabs
@@ -81,4 +84,34 @@ test "whatever her color, each screen's words and the copied steps are the same"
   expect colored.copied() == steps and colored.is_visible("Copied.")
   for tab in [plain, colored] { tab.click(made_them) }
   expect colored.texts(words) == plain.texts(words)
+}
+
+test "the same kind of screen in another round is a new screen, whose heading has the focus" {
+  set_time_limit(120s)
+  tab = open_tab("{her_fix}.changed")
+  tab.click("Change: Whole panel: {complete}")
+  expect tab.count(css(".choice")) == 7 and tab.is_focused(css("h1"))
+
+  tab.visit("{her_fix}.changed.complete.fringe.contained.fills_meet")
+  tab.click("You made 2 changes")
+  expect heading(tab) == "2 changes should fix it" and tab.is_focused(css("h1"))
+}
+
+test "each later screen shows its round, and its questions are about her file as it is now" {
+  set_time_limit(120s)
+  as_it_is = "Look at your file as it is now."
+  tab = after_picking([])
+  for pick in her_picks {
+    expect round_label(tab) == [] and not tab.is_visible(as_it_is)
+    pick_each(tab, [pick])
+  }
+
+  expect round_label(tab) == []
+  tab.click(made_them)
+  for pick in [complete, clean, contained, fills_meet] {
+    expect round_label(tab) == ["Round 2"] and tab.is_visible(as_it_is)
+    pick_each(tab, [pick])
+  }
+
+  expect round_label(tab) == ["Round 2"]
 }

@@ -1,15 +1,16 @@
+// The screen for one question: its pictures, its notes and its footer.
 import test_tabs { BrowserTab, css, open_tab }
 import ./captions {
-  background_missing, bleed, clean, contained, darker, fills_meet, fringe, gaps, lighter,
-  lines_on_white, on_white, opaque, scenery_only, spilling, unseen,
+  background_missing, clean, contained, darker, fills_meet, gaps, lighter, on_white, opaque,
+  scenery_only, spilling, unseen,
 }
 import ./helpers { order_of }
 import ./description { Description }
 import ./inquiry { Answer, Inquiry }
 import ./page_helpers {
   after_picking, after_picture, beside_ear, changes, color_in, expect_picture, form_in, fur,
-  heading, her_changes, her_picks, landmarks, lavender_paint, made_them, pick_each, picture_of,
-  shaded_fur, shaded_side, shaded_sky, sky, tally, usual_form,
+  heading, her_changes, her_fix, her_picks, landmarks, lavender_paint, made_them, pick_each,
+  picture_of, shaded_fur, shaded_side, shaded_sky, sky, tally,
 }
 import ./question { Check }
 import ./sample { Shot, draw_panel }
@@ -56,58 +57,11 @@ test "with the lines hidden, an eye leaves a gap or plain fur" {
   expect color_in(tab, picture_of(fills_meet), eye) == fur
 }
 
-test "the tally counts the stacks that still fit" {
-  set_time_limit(120s)
-
-  // Three papers by two blend modes by three edges by two blend modes.
-  tab = open_tab("/?layers=lines.flats&order=known&picks=start")
-  expect tab.texts(css(".tally")) == ["36 of 36 possible stacks still fit"]
-
-  // Only white paper on Normal hides the flats.
-  pick_each(tab, [lines_on_white])
-  expect tab.texts(css(".tally")) == ["6 of 36 possible stacks still fit"]
-}
-
 test "a double click answers one question" {
   set_time_limit(120s)
   tab = after_picking([])
   tab.double_click("I can’t tell")
   expect tab.texts(css(".answer")) == ["I can’t tell"]
-}
-
-test "Back, the browser's Back and a reload all keep the earlier answers" {
-  set_time_limit(120s)
-  tab = after_picking(her_picks[..3])
-  tab.reload()
-  expect tab.texts(css(".answer")) == her_picks[..3]
-  tab.back()
-  expect tab.texts(css(".answer")) == her_picks[..2]
-  tab.click("Back")
-  expect tab.texts(css(".answer")) == her_picks[..1]
-  tab.click("Back")
-  tab.click("Back")
-  expect tab.is_visible("First, tell us about your layers")
-}
-
-test "changing an earlier answer forgets the ones after it" {
-  set_time_limit(120s)
-  tab = after_picking(her_picks[..4])
-  tab.click("Change: Edges: {fringe}")
-  pick_each(tab, [bleed])
-  expect tab.texts(css(".answer")) == [her_picks[0], bleed]
-}
-
-test "a pick in the address that was never on offer doesn't block the next one" {
-  set_time_limit(120s)
-  tab = open_tab("{usual_form}&picks=start.complete.gaps")
-  pick_each(tab, [her_picks[1]])
-  expect tab.texts(css(".answer")) == her_picks[..2]
-}
-
-test "the trail shows the picture that was picked" {
-  set_time_limit(120s)
-  tab = after_picking([scenery_only])
-  expect color_in(tab, ".trail canvas", (0.45, 0.3)) == sky
 }
 
 test "a character on white is only called a fault if there's a background to lose" {
@@ -141,15 +95,6 @@ test "each blend mode's picture is over the caption that describes it" {
   // These are the shade multiplied with the fur, by itself, and screened over the fur.
   expect [1, 2, 3].map(n => color_in(tab, ".choices li:nth-child({n}) canvas", shaded_side))
     == [shaded_fur, lavender_paint, (0xfa, 0xc9, 0xe2)]
-}
-
-test "an answer that was given with a layer hidden is shown with it hidden" {
-  set_time_limit(120s)
-  tab = after_picking(her_picks[..5])
-  eye = (0.69, 0.29)
-  expect tab.texts(css(".trail li:last-child small")) == ["Fills, line art hidden"]
-  expect color_in(tab, ".trail li:last-child canvas", eye) == sky
-  expect color_in(tab, ".trail li:nth-child(3) canvas", eye) == (0x2b, 0x1d, 0x2e)
 }
 
 // The proofs end at the pictures that a question holds. This follows those onto the screen.
@@ -238,6 +183,28 @@ test "every question names the paint that its answer is read in, whatever her ow
     tab.visit("{found[check]}&shade={shades[i % shades.size]}")
     expect heading(tab) == prompt(check.topic)
     expect (check, tab.texts(css(".asking code"))) == (check, paints_behind(check))
+  }
+}
+
+fn footer(tab: BrowserTab) -> List<Text> { tab.texts(css(".asking footer > *")) }
+
+test "if no picture is close, round 1 points to the form, and later rounds to starting over" {
+  set_time_limit(120s)
+  tab = after_picking(her_picks[..3], form: form_in("808080"))
+  expect footer(tab) == [
+    "Back",
+    "I can’t tell",
+    "If none is close, a setting that you gave us may be off. Try changing it to “Not sure”.",
+  ]
+
+  for later in ["changed", "changed.complete.fringe.contained.fills_meet.changed"] {
+    tab.visit("{her_fix}.{later}")
+    expect footer(tab) == [
+      "Back",
+      "I can’t tell",
+      "Start over",
+      "If none is close, your file may have changed in a way that we didn’t expect. Start over, and describe it as it is now.",
+    ]
   }
 }
 

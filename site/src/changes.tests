@@ -1,5 +1,13 @@
+// The list of changes: its words, pictures, reminder and directions, and the copied text.
 import test_tabs { css, open_tab }
-import ./page_helpers { changes, color_in, fur, her_changes, her_fix, sky }
+import ./captions {
+  clean, complete, contained, darker, fringe, gaps, lines_buried, on_white, scenery_only, spilling,
+  unseen,
+}
+import ./page_helpers {
+  after_picking, asked_before, changes, color_in, fur, heading, her_changes, her_fix, in_round_two,
+  in_stack, made_them, pick_each, repeat_notices, round_label, sky, tally,
+}
 
 with test_tabs
 
@@ -99,4 +107,92 @@ test "each change is listed with its own reason and direction" {
     "The color reaches past the outline. Ending it under the ink hides its edge.",
     "In Clip Studio Paint: Select the flats, and go around the outline with a hard eraser. Check that the line art isn’t the selected layer.",
   ]
+}
+
+test "line art that may be a scan is set to Multiply once it's over the flats" {
+  set_time_limit(120s)
+  tab = after_picking([lines_buried, clean], form: "/?layers=flats.lines&order=known")
+  expect heading(tab) == "2 changes should fix it"
+  expect changes(tab) == ["Move the line art to the top", "Set the line art to Multiply"]
+  expect tab.texts(css(".changes h3 + p")) == [
+    "Whatever is above the ink can paint over it, or get clipped to it.",
+    "This is in case your line art is on white paper, which would now hide your colors. If it’s transparent, Multiply is harmless.",
+  ]
+  expect in_stack(tab, "Your stack", "li:last-child .tags > *")
+    == ["Out of place", "Transparent", "Normal"]
+  expect in_stack(tab, "Corrected stack", "li:first-child .tags > *")
+    == ["Moved", "Transparent", "Multiply"]
+  expect tally(tab) == "6 of 36"
+  expect tab.count(css(".reminder, .doubts")) == 0
+}
+
+test "line art that she says is transparent is only moved" {
+  set_time_limit(120s)
+  tab = after_picking(
+    [lines_buried, clean],
+    form: "/?layers=flats.lines&order=known&told=lines_clear",
+  )
+  expect changes(tab) == ["Move the line art to the top"]
+  expect in_stack(tab, "Corrected stack", "li:first-child .tags > *")
+    == ["Moved", "Transparent", "Normal"]
+}
+
+const reminder = "Moving a layer can turn clipping on or off. Afterwards, check that the shadows are clipped to the flats, and that nothing else is clipped."
+
+test "a move is followed by a reminder about clipping, which isn't one of the changes" {
+  set_time_limit(120s)
+  tab = after_picking(
+    [lines_buried, clean, contained, darker],
+    form: "/?layers=lines.shadows.flats",
+  )
+  expect heading(tab) == "2 changes should fix it"
+  expect changes(tab) == ["Move the line art to the top", "Set the line art to Multiply"]
+  expect tab.texts(css(".changes ol + .reminder")) == [reminder]
+  expect tab.texts(css(".trail small"))
+    == ["Your layers", "Whole panel", "Edges", "Where shadows land", "Shadow color"]
+}
+
+test "a move that lifts no paper over the flats isn't followed by Multiply" {
+  set_time_limit(120s)
+  tab = after_picking([scenery_only, unseen, on_white, clean, contained, darker])
+  expect heading(tab) == "1 change should fix it"
+  expect changes(tab) == ["Move the background to just under the flats"]
+  expect tab.texts(css(".reminder")) == [reminder]
+  expect tab.texts(css(".doubts li")) == [
+    "Make sure that the flats are set to Normal.",
+    "Make sure that your layers end up in the corrected stack’s order.",
+    "If there’s any white on the line art’s layer, set it to Multiply.",
+  ]
+}
+
+test "a change that didn't take is marked as asked for, on the page and in the copied text" {
+  set_time_limit(120s)
+  tab = in_round_two()
+  pick_each(tab, [complete, fringe, contained, gaps])
+  expect tally(tab) == "10 of 45"
+  expect changes(tab) == ["Grow the flats until they run under the lines"]
+  expect repeat_notices(tab) == [asked_before]
+  tab.click("Copy the steps")
+  expect tab.copied() == """
+    1. Grow the flats until they run under the lines. On the flats, fill again with Refer Other Layers, and Area Scaling set to 2 or 3. {asked_before}
+
+    If it still looks wrong:
+    - If there’s any white on the line art’s layer, set it to Multiply.
+    - Make sure that your layers end up in the corrected stack’s order.
+
+    """
+
+  tab.click(made_them)
+  expect round_label(tab) == ["Round 3"] and tally(tab) == "20 of 20"
+}
+
+test "a change is only compared with the round just before it" {
+  set_time_limit(120s)
+
+  // She missed round 1's clipping, and skipped round 2's questions on the shadows.
+  tab = open_tab("{her_fix}.changed.complete.fringe.unsure.unsure.fills_meet")
+  expect changes(tab) == ["Set the line art to Multiply"]
+  tab.click(made_them)
+  pick_each(tab, [clean, spilling])
+  expect changes(tab) == ["Clip the shadows to the flats"] and repeat_notices(tab) == []
 }

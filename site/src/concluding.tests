@@ -1,11 +1,11 @@
+// A round's last screen, in each of its endings. Its list of changes is tested in changes.tests.
 import test_tabs { BrowserTab, css, open_tab }
-import ./captions {
-  clean, complete, contained, darker, fills_meet, lines_buried, on_white, scenery_only, unseen,
-}
+import ./captions { clean, complete, contained, darker, fills_meet }
 import ./page_helpers {
   after_picking, after_picture, before_picture, beside_ear, brown_fur, changes, color_in,
-  expect_no_changes, form_in, heading, her_changes, her_picks, in_stack, out_of_sight, shaded_fur,
-  shaded_side, shaded_sky, shaded_tail, skip_questions, sky, tally,
+  expect_no_changes, form_in, heading, her_changes, her_picks, in_round_two, in_stack, made_them,
+  out_of_sight, pick_each, round_label, shaded_fur, shaded_side, shaded_sky, shaded_tail,
+  skip_questions, sky, tally,
 }
 
 with test_tabs
@@ -87,62 +87,6 @@ test "each row of a stack shows its own layer" {
     == (255, 255, 255)
 }
 
-test "line art that may be a scan is set to Multiply once it's over the flats" {
-  set_time_limit(120s)
-  tab = after_picking([lines_buried, clean], form: "/?layers=flats.lines&order=known")
-  expect heading(tab) == "2 changes should fix it"
-  expect changes(tab) == ["Move the line art to the top", "Set the line art to Multiply"]
-  expect tab.texts(css(".changes h3 + p")) == [
-    "Whatever is above the ink can paint over it, or get clipped to it.",
-    "This is in case your line art is on white paper, which would now hide your colors. If it’s transparent, Multiply is harmless.",
-  ]
-  expect in_stack(tab, "Your stack", "li:last-child .tags > *")
-    == ["Out of place", "Transparent", "Normal"]
-  expect in_stack(tab, "Corrected stack", "li:first-child .tags > *")
-    == ["Moved", "Transparent", "Multiply"]
-  expect tally(tab) == "6 of 36"
-  expect tab.count(css(".reminder, .doubts")) == 0
-}
-
-test "line art that she says is transparent is only moved" {
-  set_time_limit(120s)
-  tab = after_picking(
-    [lines_buried, clean],
-    form: "/?layers=flats.lines&order=known&told=lines_clear",
-  )
-  expect changes(tab) == ["Move the line art to the top"]
-  expect in_stack(tab, "Corrected stack", "li:first-child .tags > *")
-    == ["Moved", "Transparent", "Normal"]
-}
-
-const reminder = "Moving a layer can turn clipping on or off. Afterwards, check that the shadows are clipped to the flats, and that nothing else is clipped."
-
-test "a move is followed by a reminder about clipping, which isn't one of the changes" {
-  set_time_limit(120s)
-  tab = after_picking(
-    [lines_buried, clean, contained, darker],
-    form: "/?layers=lines.shadows.flats",
-  )
-  expect heading(tab) == "2 changes should fix it"
-  expect changes(tab) == ["Move the line art to the top", "Set the line art to Multiply"]
-  expect tab.texts(css(".changes ol + .reminder")) == [reminder]
-  expect tab.texts(css(".trail small"))
-    == ["Your layers", "Whole panel", "Edges", "Where shadows land", "Shadow color"]
-}
-
-test "a move that lifts no paper over the flats isn't followed by Multiply" {
-  set_time_limit(120s)
-  tab = after_picking([scenery_only, unseen, on_white, clean, contained, darker])
-  expect heading(tab) == "1 change should fix it"
-  expect changes(tab) == ["Move the background to just under the flats"]
-  expect tab.texts(css(".reminder")) == [reminder]
-  expect tab.texts(css(".doubts li")) == [
-    "Make sure that the flats are set to Normal.",
-    "Make sure that your layers end up in the corrected stack’s order.",
-    "If there’s any white on the line art’s layer, set it to Multiply.",
-  ]
-}
-
 // All that the last screen says outside its headings and lists.
 fn sentences(tab: BrowserTab) -> List<Text> {
   tab.texts(css(".concluding p:not(li p), .concluding > small"))
@@ -208,6 +152,59 @@ test "it only couldn't narrow it down with no changes, some doubts and a skipped
   tab.visit("/?layers=lines.flats.background&picks=start.complete.fringe.unsure")
   expect heading(tab) == "1 change should fix it"
   expect tab.texts(css(".doubts h2")) == ["If it still looks wrong"]
+}
+
+test "if the changes worked, the next round says so, and shows her stack once" {
+  set_time_limit(120s)
+  tab = in_round_two()
+  pick_each(tab, [complete, clean, contained, fills_meet])
+  expect heading(tab) == "That should have fixed it" and tally(tab) == "4 of 45"
+  expect tab.count(css(".doubts")) == 0
+  expect_no_changes(tab)
+  expect color_in(tab, ".concluding canvas.picture", beside_ear) == sky
+}
+
+test "if she can't tell in a later round, it couldn't be narrowed down, and there's no going on" {
+  set_time_limit(120s)
+  tab = in_round_two()
+  skip_questions(tab, 5)
+  expect heading(tab) == "We couldn’t narrow it down" and tally(tab) == "45 of 45"
+  expect tab.texts(css("hgroup + .doubts h2")) == ["What to check"]
+  expect tab.texts(css(".doubts li")) == [
+    "If there’s any white on the line art’s layer, set it to Multiply.",
+    "Make sure that your layers end up in the corrected stack’s order.",
+    "Make sure that the flats end under the lines.",
+    "Make sure that the shadows are clipped.",
+  ]
+  expect_no_changes(tab)
+
+  screen = tab.texts(css("main"))
+  tab.visit("{tab.address()}.changed.complete")
+  expect tab.texts(css("main")) == screen
+}
+
+test "a question that was skipped in an earlier round doesn't leave this one inconclusive" {
+  set_time_limit(120s)
+  tab = open_tab("/?layers=lines.flats&picks=start.on_white.fringe_and_bleed.unsure.changed.clean")
+  expect heading(tab) == "That should have fixed it"
+  expect tab.texts(css(".doubts :is(h2, li)"))
+    == ["If it still looks wrong", "Make sure that the flats are set to Normal."]
+}
+
+test "with nothing to ask, a round goes straight to its end, and Back reopens the fix" {
+  set_time_limit(120s)
+
+  // On plain white, flats look the same on Multiply as on Normal.
+  tab = after_picking(
+    [clean, fills_meet],
+    form: "/?layers=lines.flats&order=known&told=lines_clear.lines_normal.flats_multiply",
+  )
+  expect changes(tab) == ["Set the flats to Normal"]
+  tab.click(made_them)
+  expect heading(tab) == "That should have fixed it" and tally(tab) == "2 of 2"
+  expect round_label(tab) == ["Round 2"] and tab.is_focused(css("h1"))
+  tab.click("Back")
+  expect heading(tab) == "1 change should fix it"
 }
 
 // Her brown paint, and the sky multiplied by it.

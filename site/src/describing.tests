@@ -1,3 +1,4 @@
+// The first screen: the form, its preview and the cover.
 import test_tabs { css, open_tab }
 import ./page_helpers {
   brown_fur, color_in, her_picks, lavender_paint, made_them, pick_each, picture_of, shaded_fur,

@@ -23,6 +23,14 @@ pub fn after_picking(picks: [Text], form: Str = "/") -> BrowserTab {
   tab
 }
 
+// The spec's colorist, once she has grown her flats and clipped her shadows.
+pub fn in_round_two() -> BrowserTab {
+  tab = after_picking(her_picks)
+  expect tally(tab) == "15 of 5,184"
+  tab.click(made_them)
+  tab
+}
+
 pub fn pick_each(tab: BrowserTab, picks: [Text]) {
   for pick in picks { tab.click(css("button[aria-label='{pick}']")) }
 }
@@ -49,6 +57,13 @@ pub fn tally(tab: BrowserTab) -> Text {
 pub fn heading(tab: BrowserTab) -> Text { tab.texts(css("h1")).join("") }
 
 pub fn changes(tab: BrowserTab) -> List<Text> { tab.texts(css(".changes h3")) }
+
+pub fn round_label(tab: BrowserTab) -> List<Text> { tab.texts(css(".round")) }
+
+pub const asked_before =
+  "We asked for this last time, and it may not have taken. Check that the right layer is selected."
+
+pub fn repeat_notices(tab: BrowserTab) -> List<Text> { tab.texts(css(".changes .again")) }
 
 pub fn in_stack(tab: BrowserTab, title: Str, selector: Str) -> List<Text> {
   tab.texts(css("section[aria-label='{title}'] :is({selector})"))
