@@ -343,6 +343,18 @@ test "paint is close to black below 64 and to white above 224, and the fix is th
   expect tally(tab) == "45 of 45"
 }
 
+test "white that's given in capitals asks for the stroke with a layer hidden, and is kept in the fix" {
+  set_time_limit(120s)
+  tab = open_tab("{form_in("FFFFFF")}&picks=start.complete.fringe.spilling.darker.gaps")
+  expect tab.texts(css(".hide-first b")) == ["In your own file, hide just the line art."]
+  expect notes(tab) == [shadow_stroke, for_a_stroke]
+  expect choice_colors(tab, shaded_side)[0] == shaded_fur
+
+  pick_each(tab, [spilling])
+  expect tab.address().contains("&shade=ffffff&") and changes(tab) == her_changes
+  expect color_in(tab, after_picture, shaded_side) == fur
+}
+
 test "a later round asks for the stroke too, and black shadows add no notice to the highlights" {
   set_time_limit(120s)
   tab = open_tab(

@@ -5,8 +5,8 @@ import ./captions {
   unseen,
 }
 import ./page_helpers {
-  after_picking, asked_before, changes, color_in, fur, heading, her_changes, her_fix, in_round_two,
-  in_stack, made_them, pick_each, repeat_notices, round_label, sky, tally,
+  after_picking, asked_before, changes, color_in, doubts, fur, heading, her_changes, her_fix,
+  in_round_two, in_stack, made_them, pick_each, repeat_notices, round_label, sky, tally, usual_form,
 }
 
 with test_tabs
@@ -23,6 +23,16 @@ test "the directions follow the painting program, which is remembered" {
   tab.reload()
   expect tab.texts(css(".directions"))[1]
     == "In Procreate: Select the layer, tap its thumbnail, and choose Clipping Mask."
+}
+
+test "her program lasts into the next round" {
+  set_time_limit(120s)
+  tab = open_tab("{usual_form}&picks=start.complete.clean.unseen.fills_meet.behind")
+  tab.type("Your painting program", "Krita")
+  tab.click(made_them)
+  pick_each(tab, [spilling, darker])
+  expect tab.texts(css(".directions"))
+    == ["In Krita: Put it in one group with the flats, and click its α to turn on Inherit Alpha."]
 }
 
 test "the steps and the doubts are copied as they're listed" {
@@ -158,7 +168,7 @@ test "a move that lifts no paper over the flats isn't followed by Multiply" {
   expect heading(tab) == "1 change should fix it"
   expect changes(tab) == ["Move the background to just under the flats"]
   expect tab.texts(css(".reminder")) == [reminder]
-  expect tab.texts(css(".doubts li")) == [
+  expect doubts(tab) == [
     "Make sure that the flats are set to Normal.",
     "Make sure that your layers end up in the corrected stack’s order.",
     "If there’s any white on the line art’s layer, set it to Multiply.",

@@ -2,10 +2,10 @@
 import test_tabs { BrowserTab, css, open_tab }
 import ./captions { clean, complete, contained, darker, fills_meet }
 import ./page_helpers {
-  after_picking, after_picture, before_picture, beside_ear, brown_fur, changes, color_in,
+  after_picking, after_picture, before_picture, beside_ear, brown_fur, changes, color_in, doubts,
   expect_no_changes, form_in, heading, her_changes, her_picks, in_round_two, in_stack, made_them,
   out_of_sight, pick_each, round_label, shaded_fur, shaded_side, shaded_sky, shaded_tail,
-  skip_questions, sky, tally,
+  skip_questions, sky, tally, usual_form,
 }
 
 with test_tabs
@@ -19,7 +19,7 @@ test "pale fringes and spilled shadows end in two changes, and pictures that sho
   expect in_stack(tab, "Corrected stack", "mark") == ["Clipped", "Fills under the lines"]
   expect in_stack(tab, "Corrected stack", ".tags span")
     == ["Transparent", "Normal", "Multiply", "Normal"]
-  expect tab.texts(css(".doubts li")) == [
+  expect doubts(tab) == [
     "If there’s any white on the line art’s layer, set it to Multiply.",
     "Make sure that your layers end up in the corrected stack’s order.",
   ]
@@ -54,13 +54,13 @@ test "a healthy stack has nothing to change, and Start over forgets it" {
   expect tab.texts(css(".layer-name b")) == ["Line art", "Shadows", "Flats", "Background"]
 }
 
+const disagreement = "What you saw with the line art hidden doesn’t fit the edges that you picked earlier. We went by the hidden line art, which is easier to judge."
+
 test "answers that disagree are pointed out, and Back reopens the last one" {
   set_time_limit(120s)
   tab = open_tab("/?layers=lines.flats&picks=start.on_white.clean.gaps")
   expect heading(tab) == "1 change should fix it"
-  expect tab.texts(css(".alert")) == [
-    "What you saw with the line art hidden doesn’t fit the edges that you picked earlier. We went by the hidden line art, which is easier to judge.",
-  ]
+  expect tab.texts(css(".alert")) == [disagreement]
   tab.click("Back")
   expect heading(tab) == "What’s left where the lines were?"
 }
@@ -110,7 +110,7 @@ test "if she could never tell, the doubts come first, and the trail leads back" 
   skip_questions(tab, 5)
   expect heading(tab) == "We couldn’t narrow it down"
   expect tab.texts(css("hgroup + .doubts h2")) == ["What to check"]
-  expect tab.texts(css(".doubts li")) == [
+  expect doubts(tab) == [
     "Make sure that the shadows are clipped.",
     "Make sure that the flats end under the lines.",
     "If there’s any white on the line art’s layer, set it to Multiply.",
@@ -154,6 +154,35 @@ test "it only couldn't narrow it down with no changes, some doubts and a skipped
   expect tab.texts(css(".doubts h2")) == ["If it still looks wrong"]
 }
 
+// The last screen's headings and its warning, from the top.
+fn outline(tab: BrowserTab) -> List<Text> { tab.texts(css(".concluding :is(h1, h2, .alert)")) }
+
+test "the warning comes after what to check, but before any changes" {
+  set_time_limit(120s)
+  picks = "start.complete.fringe.unsure.darker.fills_meet.clean"
+  tab = open_tab("{usual_form}&order=known&told=lines_clear&picks={picks}.unsure")
+  expect outline(tab) == ["We couldn’t narrow it down", "What to check", disagreement, "Your stack"]
+  expect doubts(tab) == ["Make sure that the shadows are clipped."] and tally(tab) == "4 of 72"
+
+  tab.click("Back")
+  pick_each(tab, [darker])
+  expect outline(tab)
+    == ["1 change should fix it", disagreement, "What to change", "Your stack", "Corrected stack"]
+  expect changes(tab) == ["Clip the shadows to the flats"] and tally(tab) == "2 of 72"
+}
+
+test "with nothing to change, the warning comes first and the doubts last" {
+  set_time_limit(120s)
+  tab = open_tab("/?layers=lines.flats&order=known&told=lines_clear&picks=start.fringe.fills_meet")
+  expect outline(tab)
+    == ["We found nothing to change", disagreement, "Your stack", "If it still looks wrong"]
+  expect doubts(tab) == [
+    "Make sure that the flats end under the lines.",
+    "Make sure that the flats are set to Normal.",
+  ]
+  expect tally(tab) == "8 of 12"
+}
+
 test "if the changes worked, the next round says so, and shows her stack once" {
   set_time_limit(120s)
   tab = in_round_two()
@@ -170,7 +199,7 @@ test "if she can't tell in a later round, it couldn't be narrowed down, and ther
   skip_questions(tab, 5)
   expect heading(tab) == "We couldn’t narrow it down" and tally(tab) == "45 of 45"
   expect tab.texts(css("hgroup + .doubts h2")) == ["What to check"]
-  expect tab.texts(css(".doubts li")) == [
+  expect doubts(tab) == [
     "If there’s any white on the line art’s layer, set it to Multiply.",
     "Make sure that your layers end up in the corrected stack’s order.",
     "Make sure that the flats end under the lines.",

@@ -3,15 +3,24 @@
 import test_tabs { BrowserTab, css, open_tab }
 import ./captions {
   behind, bleed, clean, colors_solid, complete, contained, darker, fills_meet, fringe, lighter,
-  lines_buried, lines_on_white, opaque, spilling, unseen,
+  lines_buried, lines_on_white, on_white, opaque, scenery_only, spilling, unseen,
 }
 import ./page_helpers {
   after_picking, asked_before, avoid_a_double_click, before_picture, beside_ear, changes, color_in,
-  heading, in_round_two, in_stack, made_them, out_of_sight, pick_each, repeat_notices, round_label,
-  skip_questions, sky, tally,
+  doubts, heading, her_changes, her_fix, her_picks, in_round_two, in_stack, made_them, out_of_sight,
+  pick_each, repeat_notices, round_label, skip_questions, sky, tally, usual_form,
 }
 
 with test_tabs
+
+test "README.md's example gets its fix, by the captions and by the address" {
+  set_time_limit(120s)
+  tab = after_picking(her_picks)
+  expect heading(tab) == "2 changes should fix it" and changes(tab) == her_changes
+  screen = tab.texts(css("main"))
+  tab.visit(her_fix)
+  expect tab.texts(css("main")) == screen
+}
 
 test "a halo was hiding behind the short fills" {
   set_time_limit(120s)
@@ -163,14 +172,61 @@ test "she puts the order right as a doubt says, and her solid shadows are still 
     "/?layers=background.shadows.lines.flats&picks=start.scenery_only.unseen.on_white.clean.spilling.darker"
   )
   expect heading(tab) == "2 changes should fix it"
-  expect tab.texts(css(".doubts li")).first()
-    == "Make sure that your layers end up in the corrected stack’s order."
+  expect doubts(tab).first() == "Make sure that your layers end up in the corrected stack’s order."
   tab.click(made_them)
   expect tally(tab) == "392 of 392"
   pick_each(tab, [complete, clean, contained])
   expect heading(tab) == "What do your shadows do to the color?"
   pick_each(tab, [opaque])
   expect changes(tab) == ["Set the shadows to Multiply"]
+}
+
+test "her clipping keeps getting lost, and it takes five rounds" {
+  set_time_limit(120s)
+  clip = "Clip the shadows to the flats"
+  tab = after_picking([scenery_only, unseen, on_white, clean, spilling, darker])
+  expect changes(tab) == ["Move the background to just under the flats", clip]
+
+  tab.click(made_them)
+  pick_each(tab, [complete, clean, spilling, darker, spilling])
+  expect tally(tab) == "8 of 392" and changes(tab) == [clip]
+  expect repeat_notices(tab) == [asked_before]
+
+  tab.click(made_them)
+  pick_each(tab, [unseen])
+  expect tally(tab) == "3 of 16" and changes(tab) == ["Move the line art to the top"]
+  expect tab.count(css(".reminder")) == 1
+
+  tab.click(made_them)
+  pick_each(tab, [spilling])
+  expect tally(tab) == "6 of 12" and changes(tab) == [clip] and repeat_notices(tab) == []
+
+  tab.click(made_them)
+  pick_each(tab, [contained])
+  expect tally(tab) == "3 of 12" and heading(tab) == "That should have fixed it"
+  expect round_label(tab) == ["Round 5"] and doubts(tab) == []
+}
+
+test "she acts on both doubts, or on either one, and what's left is found" {
+  set_time_limit(120s)
+  tab = open_tab("{usual_form}&picks=start.complete.clean.unseen.fills_meet.behind")
+  expect changes(tab) == ["Move the shadows to just under the line art"]
+  expect doubts(tab) == [
+    "Make sure that the shadows are clipped.",
+    "Make sure that the shadows are set to Multiply.",
+  ]
+
+  tab.click(made_them)
+  expect tally(tab) == "32 of 32"
+  (reach, tone, title, change) = each(
+    (contained, darker, "That should have fixed it", ""),
+    (contained, opaque, "1 more change should fix it", "Set the shadows to Multiply"),
+    (spilling, darker, "1 more change should fix it", "Clip the shadows to the flats"),
+  )
+
+  pick_each(tab, [reach, tone])
+  expect heading(tab) == title and changes(tab).join("; ") == change
+  expect tally(tab) == "4 of 32" and doubts(tab) == []
 }
 
 test "a round opens after five layers, eight doubts and hardly an answer" {

@@ -65,6 +65,8 @@ pub const asked_before =
 
 pub fn repeat_notices(tab: BrowserTab) -> List<Text> { tab.texts(css(".changes .again")) }
 
+pub fn doubts(tab: BrowserTab) -> List<Text> { tab.texts(css(".doubts li")) }
+
 pub fn in_stack(tab: BrowserTab, title: Str, selector: Str) -> List<Text> {
   tab.texts(css("section[aria-label='{title}'] :is({selector})"))
 }

@@ -1,8 +1,8 @@
 // Getting around: the address, Back, a reload and Start over.
 import test_tabs { css, open_tab }
-import ./captions { complete }
+import ./captions { complete, on_white }
 import ./page_helpers {
-  after_picking, after_picture, brown_fur, color_in, form_in, heading, her_fix, her_picks,
+  after_picking, after_picture, brown_fur, changes, color_in, form_in, heading, her_fix, her_picks,
   in_round_two, made_them, pick_each, picture_of, round_label, shaded_fur, shaded_side, tally,
   usual_form,
 }
@@ -93,4 +93,22 @@ test "an address with no color, or one that can't be read, gives the same fix in
   )
   expect tab.texts(css("main")) == fix
   expect color_in(tab, after_picture, shaded_side) == shaded_fur
+}
+
+test "an address names the highlights' settings, and the last word on each counts" {
+  set_time_limit(120s)
+  tab = open_tab(
+    "/?layers=lines.highlights.flats&order=known&told=light_normal.light_multiply.light_unclipped.fills_short"
+  )
+  expect tab.value("Highlights: Blend mode") == "light_multiply"
+  expect tab.value("Highlights: Clipping") == "light_unclipped"
+  tab.click("Show me the pictures")
+  expect tally(tab) == "12 of 12"
+  pick_each(tab, [on_white])
+  expect tally(tab) == "10 of 12"
+  expect changes(tab) == [
+    "Grow the flats until they run under the lines",
+    "Clip the highlights to the flats",
+    "Set the highlights to Screen",
+  ]
 }
