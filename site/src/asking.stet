@@ -1,11 +1,11 @@
 // The screen for one question.
 import icons { Icon }
 import ./canvas { PictureCanvas, shade_for }
-import ./color { Color }
 import ./order { Role }
 import ./question { Question }
 import ./session
-import ./wording { caption, hint, prompt, stroke_for }
+import ./sign { Brush }
+import ./wording { caption, hint, prompt }
 
 pub view Asking(question: Question) {
   live shade = shade_for(question, session.shade)
@@ -24,9 +24,7 @@ pub view Asking(question: Question) {
         if session.progress.round() > 1 { <b>"Look at your file as it is now."</b> " " }
         {hint(question.check.topic)}
       </p>
-      if stroke_for(question.check.topic) is some((role, color)) {
-        <StrokeNote role={role} color={color}/>
-      }
+      if question.check.topic.brush() is some(brush) { <StrokeNote brush={brush}/> }
     </hgroup>
     if question.needs_a_stroke(session.shade) {
       <p class="alert">
@@ -73,9 +71,11 @@ pub view Asking(question: Question) {
   </section>
 }
 
-view StrokeNote(role: Role, color: Color) {
+view StrokeNote(brush: Brush) {
+  color = brush.paint
+
   <p class="stroke">
-    "Black or white paint can hide what a layer does. If your {role.noun} are close to either, paint a test stroke on their layer in "
+    "Black or white paint can hide what a layer does. If your {brush.role.noun} are close to either, paint a test stroke on their layer in "
     <span class="paint">
       <span
         class="swatch"

@@ -3,7 +3,7 @@ import ./color { Color }
 import ./order { Order, Role }
 import ./panel { Panel }
 import ./sample { shows, signs_can_be_seen }
-import ./sign { Sign, Topic, only_signs_of_shadows_depend_on_the_shade }
+import ./sign { Brush, Sign, Topic, only_signs_of_shadows_depend_on_the_shade }
 import ./spot { Picture, lavender }
 import ./stack { Stack }
 
@@ -20,8 +20,7 @@ pub fn Check.sign_of(self, stack: Stack) -> Sign { @topic.sign_in(@picture(stack
 // The checks that could be made of these layers, in the order to make them. First come the looks
 // at the picture as it is. Then hiding a layer uncovers whatever it was in the way of.
 pub fn checks_for(order: Order) -> List<Check> {
-  shadows: List<Topic> = if order.has(:shadows) { [:shadow_reach, :shadow_tone] } else { [] }
-  lights: List<Topic> = if order.has(:highlights) { [:light_reach, :light_tone] } else { [] }
+  (shadows, lights) = (topics_on(:shade, order), topics_on(:light, order))
   rounds: List<(Role?, List<Topic>)> = [
     (none, [Topic.whole, Topic.edges] + shadows + lights),
     (:lines, [Topic.seams, Topic.whole] + shadows + lights),
@@ -37,6 +36,11 @@ pub fn checks_for(order: Order) -> List<Check> {
   }
 
   checks
+}
+
+// There are none if the brush's layer is missing.
+fn topics_on(brush: Brush, order: Order) -> List<Topic> {
+  if order.has(brush.role) { Topic.all.filter(topic => topic.brush() == brush) } else { [] }
 }
 
 // The page draws a choice from its stack, and captions it from its sign.
@@ -117,7 +121,7 @@ pub fn Question.offers(self, sign: Sign) -> Bool { @choices.any(choice => choice
 // Whether it's about shadows whose own paint could mislead them, so that only a test stroke will
 // do.
 pub fn Question.needs_a_stroke(self, own: Color) -> Bool {
-  @check.topic is :shadow_reach | :shadow_tone and own.is_close_to_black_or_white()
+  @check.topic.brush() == :shade and own.is_close_to_black_or_white()
 }
 
 // The color to paint the choices' shadows in. It's their own, unless they're to answer about a test

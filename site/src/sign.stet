@@ -1,18 +1,35 @@
 // What can be seen in a picture. A sign is read from the picture's colors alone, and never from
 // its settings, so two pictures with different signs have to look different.
-import ./color { white }
+import ./color { Color, white }
+import ./order { Role }
 import ./sample { Shot }
-import ./spot { Picture, Spot, lavender, unshaded_spots_ignore_the_shade }
+import ./spot { Picture, Spot, lavender, light, unshaded_spots_ignore_the_shade }
+
+// The layers that are brushed over the flats, each with the paint that its signs are read in.
+pub table Brush | role: Role  | paint: Color {
+  shade         | :shadows    | lavender
+  light         | :highlights | light
+}
+
+type Subject = whole | edges | seams | reach(Brush) | tone(Brush)
 
 // What a question asks someone to look at.
-pub table Topic | shot: Shot {
-  whole         | :wide
-  edges         | :close_up
-  seams         | :close_up
-  shadow_reach  | :wide
-  shadow_tone   | :wide
-  light_reach   | :wide
-  light_tone    | :wide
+pub table Topic | subject: Subject | shot: Shot {
+  whole         | :whole           | :wide
+  edges         | :edges           | :close_up
+  seams         | :seams           | :close_up
+  shadow_reach  | :reach(:shade)   | :wide
+  shadow_tone   | :tone(:shade)    | :wide
+  light_reach   | :reach(:light)   | :wide
+  light_tone    | :tone(:light)    | :wide
+}
+
+// The brushwork that the topic is about, if any.
+pub fn Topic.brush(self) -> Brush? {
+  match @subject {
+    :reach(brush) | :tone(brush) => brush
+    :whole | :edges | :seams => none
+  }
 }
 
 // Choices are offered in this order.
@@ -50,8 +67,6 @@ const inside_line = Spot { hue: :fur, is_by_line: true }
 const outside_line = Spot { hue: :scarf, is_outside: true, is_by_line: true }
 const past_line = Spot { hue: :scarf, is_outside: true }
 
-type Brush = shade | light
-
 fn Brush.on(self, spot: Spot) -> Spot {
   Spot { ..spot, is_shaded: self == :shade, is_lit: self == :light }
 }
@@ -62,23 +77,20 @@ fn Brush.probes(self) -> List<Spot> {
 
 // The spots that the topic's signs depend on.
 pub fn Topic.probes(self) -> List<Spot> {
-  match self {
+  match @subject {
     :whole => [sky, fur, fur_on_hill, line, inside_line]
     :edges | :seams => [sky, fur, inside_line, outside_line, past_line]
-    :shadow_reach | :shadow_tone => Brush.shade.probes()
-    :light_reach | :light_tone => Brush.light.probes()
+    :reach(brush) | :tone(brush) => brush.probes()
   }
 }
 
 pub fn Topic.sign_in(self, picture: Picture) -> Sign {
-  match self {
+  match @subject {
     :whole => whole_sign(picture)
     :edges => edge_sign(picture)
     :seams => seam_sign(picture)
-    :shadow_reach => reach_sign(picture, :shade)
-    :shadow_tone => tone_sign(picture, :shade)
-    :light_reach => reach_sign(picture, :light)
-    :light_tone => tone_sign(picture, :light)
+    :reach(brush) => reach_sign(picture, brush)
+    :tone(brush) => tone_sign(picture, brush)
   }
 }
 

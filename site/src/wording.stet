@@ -1,9 +1,7 @@
 // The words of each question and of its choices.
-import ./color { Color }
 import ./order { Role }
 import ./question { Check, Choice, Question }
 import ./sign { Sign, Topic }
-import ./spot { lavender, light }
 
 pub table prompt(topic: Topic) -> Str {
   :whole        => "Which looks most like your panel?"
@@ -22,13 +20,6 @@ pub table hint(topic: Topic) -> Str {
   :shadow_reach               => "Look only at where they fall, and never mind their color."
   :light_reach                => "Look only at where they fall, and never mind their color."
   :shadow_tone or :light_tone => "Look only at their color, and never mind where they fall."
-}
-
-// The layer to paint a test stroke on, and the color, which is the one that its signs are read in.
-pub table stroke_for(topic: Topic) -> (Role, Color)? {
-  :shadow_reach or :shadow_tone => (:shadows, lavender)
-  :light_reach or :light_tone   => (:highlights, light)
-  :whole or :edges or :seams    => none
 }
 
 // The name of a check, in the list of answers so far.
