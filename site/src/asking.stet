@@ -5,7 +5,7 @@ import ./order { Role }
 import ./question { Question }
 import ./session
 import ./sign { Brush }
-import ./wording { caption, hint, prompt }
+import ./wording { caption, hint, prompt, swap_notice }
 
 pub view Asking(question: Question) {
   live shade = shade_for(question, session.shade)
@@ -26,22 +26,14 @@ pub view Asking(question: Question) {
       </p>
       if question.check.topic.brush() is some(brush) { <StrokeNote brush={brush}/> }
     </hgroup>
-    if question.needs_a_stroke(session.shade) {
-      <p class="alert">
-        "Your paint color is close to black or white, so the shadows are lavender for this question. Please answer about a test stroke."
-      </p>
-    } else if @shade != session.shade {
-      <p class="alert">
-        "In your paint color, some of these pictures would look alike, so their shadows are lavender for this question."
-      </p>
-    }
+    if @shade.swap is some(swap) { <p class="alert">{swap_notice(swap)}</p> }
     <ul class="choices" data-count={question.choices.size}>
       for choice in question.choices {
         words = caption(question.check, choice)
         <li>
           <button class="plain choice" aria-label={words} on.click={session.pick(choice.sign)}>
             <PictureCanvas
-              picture={question.check.picture(choice.stack, @shade)}
+              picture={question.check.picture(choice.stack, @shade.color)}
               shot={question.check.topic.shot}
               label={words}
             />

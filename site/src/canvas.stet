@@ -2,7 +2,8 @@
 import browser
 import ./color { Color }
 import ./order { Role }
-import ./question { Question }
+import ./panel { Panel }
+import ./question { Question, Shade }
 import ./sample { Shot, draw_panel }
 import ./spot { Picture }
 import ./stack { Settings }
@@ -37,19 +38,20 @@ pub view LayerCanvas(role: Role, settings: Settings, shade: Color, width: Int = 
 }
 
 // The color that the question's shadows are painted in, for someone whose paint is `own`.
-pub fn shade_for(question: Question, own: Color) -> Color {
-  match question.check.topic.shot {
-    :wide => question.shade_for(own, @wide)
-    :close_up => question.shade_for(own, @close_up)
-    :small => question.shade_for(own, @small)
-  }
+pub fn shade_for(question: Question, own: Color) -> Shade {
+  with_panel(question.check.topic.shot, panel => question.shade_for(own, panel))
 }
 
 fn render(picture: Picture, shot: Shot) -> List<u8> {
+  with_panel(shot, panel => panel.render(picture))
+}
+
+// This lends the shot's panel, since returning it would copy every pixel.
+fn with_panel<T: Owned>(shot: Shot, work: fn(Panel) -> T) -> T {
   match shot {
-    :wide => @wide.render(picture)
-    :close_up => @close_up.render(picture)
-    :small => @small.render(picture)
+    :wide => work(@wide)
+    :close_up => work(@close_up)
+    :small => work(@small)
   }
 }
 

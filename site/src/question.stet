@@ -118,30 +118,40 @@ pub spec fn is_first_with_its_look(check: Check, stacks: [Stack], at: Int) -> Bo
 
 pub fn Question.offers(self, sign: Sign) -> Bool { @choices.any(choice => choice.sign == sign) }
 
-// Whether it's about shadows whose own paint could mislead them, so that only a test stroke will
-// do.
-pub fn Question.needs_a_stroke(self, own: Color) -> Bool {
-  @check.topic.brush() == :shade and own.is_close_to_black_or_white()
-}
+// Why a question's shadows are in lavender, and not in someone's own paint.
+pub type Swap = black_or_white | pictures_look_alike
 
-// The color to paint the choices' shadows in. It's their own, unless they're to answer about a test
-// stroke, or it would make two of the pictures look alike.
-pub fn Question.shade_for(self, own: Color, panel: Panel) -> Color {
+// The color to paint the choices' shadows in. `swap` is none if it's their own.
+pub data Shade { color: Color, swap: Swap? = none }
+
+// They keep their own paint, unless it could mislead them about the shadows, or would make two of
+// the pictures look alike.
+pub fn Question.shade_for(self, own: Color, panel: Panel) -> Shade {
+  spec could_mislead =
+    @check.topic is :shadow_reach | :shadow_tone and own.is_close_to_black_or_white()
   spec is_clear = every later, b in @choices {
     every a in @choices[..later] {
       panel.tells_apart(@check.picture(a.stack, own), @check.picture(b.stack, own))
     }
   }
 
-  claim result == if is_clear and not @needs_a_stroke(own) { own } else { lavender }
+  claim result.color == if is_clear and not could_mislead { own } else { lavender }
+  claim (result.swap is none) == (result.color == own)
+  claim (result.swap == :black_or_white) == could_mislead
 
-  if own == lavender or @needs_a_stroke(own) { return lavender }
-  pictures = @choices.map(choice => @check.picture(choice.stack, own))
-  for later, b in pictures {
-    if not pictures[..later].all(a => panel.tells_apart(a, b)) { return lavender }
+  if own == lavender { return Shade { color: own } }
+  if @check.topic.brush() == :shade and own.is_close_to_black_or_white() {
+    return Shade { color: lavender, swap: :black_or_white }
   }
 
-  own
+  pictures = @choices.map(choice => @check.picture(choice.stack, own))
+  for later, b in pictures {
+    if not pictures[..later].all(a => panel.tells_apart(a, b)) {
+      return Shade { color: lavender, swap: :pictures_look_alike }
+    }
+  }
+
+  Shade { color: own }
 }
 
 // Paint that's close to black or white can make one mistake look like another, but never in the
@@ -150,7 +160,7 @@ pub proof fn black_or_white_belies_no_caption(question: Question, own: Color, pa
   require max(own.red, max(own.green, own.blue)) < 64
     or min(own.red, min(own.green, own.blue)) > 224
 
-  spec shade = question.shade_for(own, panel)
+  spec shade = question.shade_for(own, panel).color
   claim every choice in question.choices {
     question.check.topic.sign_in(question.check.picture(choice.stack, shade)) == choice.sign
   } by {
@@ -172,7 +182,7 @@ pub proof fn no_two_pictures_are_identical(
 ) {
   require shows(panel, question.check.topic) and i < j < question.choices.size
 
-  spec shade = question.shade_for(own, panel)
+  spec shade = question.shade_for(own, panel).color
   spec first = question.check.picture(question.choices[i].stack, shade)
   spec second = question.check.picture(question.choices[j].stack, shade)
   claim panel.render(first) != panel.render(second)

@@ -95,7 +95,7 @@ test "a question keeps her color just when its pictures plainly differ, and it n
     is_clear = is_clear_in(own, question, panels[shot], counts[shot])
     is_of_shadows = question.check.topic is :shadow_reach | :shadow_tone
     is_kept = is_clear and not (is_extreme and is_of_shadows)
-    expect question.shade_for(own, panels[shot]) == if is_kept { own } else { lavender }
+    expect question.shade_for(own, panels[shot]).color == if is_kept { own } else { lavender }
     expect is_clear or is_of_shadows
   }
 }
@@ -106,8 +106,10 @@ test "for white or black, both questions about the shadows are in lavender" {
   reach = inquiry.next_question() else panic("It gave up.")
   tone = replay(inquiry, [:spilling]).next_question() else panic("It gave up.")
   (black, gray) = (rgb(0x000000), rgb(0x808080))
-  expect [white, gray, black].map(own => reach.shade_for(own, panel)) == [lavender, gray, lavender]
-  expect [white, gray, black].map(own => tone.shade_for(own, panel)) == [lavender, gray, lavender]
+  expect [white, gray, black].map(own => reach.shade_for(own, panel).color)
+    == [lavender, gray, lavender]
+  expect [white, gray, black].map(own => tone.shade_for(own, panel).color)
+    == [lavender, gray, lavender]
 }
 
 // The spots that the test below counts, largest first, with their areas. To leave a spot out only

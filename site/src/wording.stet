@@ -1,6 +1,6 @@
 // The words of each question and of its choices.
 import ./order { Role }
-import ./question { Check, Choice, Question }
+import ./question { Check, Choice, Question, Swap }
 import ./sign { Sign, Topic }
 
 pub table prompt(topic: Topic) -> Str {
@@ -20,6 +20,11 @@ pub table hint(topic: Topic) -> Str {
   :shadow_reach               => "Look only at where they fall, and never mind their color."
   :light_reach                => "Look only at where they fall, and never mind their color."
   :shadow_tone or :light_tone => "Look only at their color, and never mind where they fall."
+}
+
+pub table swap_notice(swap: Swap) -> Str {
+  :black_or_white => "Your paint color is close to black or white, so the shadows are lavender for this question. Please answer about a test stroke."
+  :pictures_look_alike => "In your paint color, some of these pictures would look alike, so their shadows are lavender for this question."
 }
 
 // The name of a check, in the list of answers so far.
