@@ -28,13 +28,13 @@ view Page() {
       <Cover/>
       <Describing/>
     } else {
-      round = session.progress.round()
-      <TopBar stage={stage_of(session.question)} round={round}/>
+      round_number = session.progress.round_number()
+      <TopBar stage={stage_of(session.question)} round_number={round_number}/>
       <div class="with-trail">
         if session.question is some(question) {
-          <Asking question={question} key={(round, question.check)}/>
+          <Asking question={question} key={(round_number, question.check)}/>
         } else {
-          <Concluding verdict={session.verdict} key={round}/>
+          <Concluding verdict={session.verdict} key={round_number}/>
         }
         <Trail/>
       </div>
@@ -42,10 +42,10 @@ view Page() {
   </main>
 }
 
-view TopBar(stage: Stage, round: Int) {
+view TopBar(stage: Stage, round_number: Int) {
   <header class="top-bar">
     <b>"Why the color " <em>"looks wrong"</em></b>
-    if round > 1 { <p class="round">"Round {round}"</p> }
+    if round_number > 1 { <p class="round">"Round {round_number}"</p> }
     <ol aria-label="Stages">
       for each_stage in Stage.all {
         <li aria-current={if each_stage == stage { "step" }}>

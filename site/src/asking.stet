@@ -21,7 +21,7 @@ pub view Asking(question: Question) {
         {prompt(question.check.topic)}
       </h1>
       <p>
-        if session.progress.round() > 1 { <b>"Look at your file as it is now."</b> " " }
+        if session.progress.round_number() > 1 { <b>"Look at your file as it is now."</b> " " }
         {hint(question.check.topic)}
       </p>
       if question.check.topic.brush() is some(brush) { <StrokeNote brush={brush}/> }
@@ -47,7 +47,7 @@ pub view Asking(question: Question) {
         <Icon name={icons.arrow_left}/>"Back"
       </button>
       <button class="inked" on.click={session.pick(none)}>"I can’t tell"</button>
-      if session.progress.round() == 1 {
+      if session.progress.round_number() == 1 {
         <small>
           "If none is close, a setting that you gave us may be off. Try changing it to “Not sure”."
         </small>

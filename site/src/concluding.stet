@@ -23,7 +23,7 @@ pub view Concluding(verdict: Verdict) {
         if is_inconclusive {
           "We couldn’t narrow it down"
         } else {
-          {headline(session.progress.round(), plan.steps.size)}
+          {headline(session.progress.round_number(), plan.steps.size)}
         }
       </h1>
       if not plan.steps.is_empty() {

@@ -17,6 +17,8 @@ pub fn Answer.agrees_with(self, stack: Stack) -> Bool {
   @sign is none or @sign == @question.check.sign_of(stack)
 }
 
+pub fn picks_of(answers: [Answer]) -> List<Sign?> { answers.map(answer => answer.sign) }
+
 pub type Inquiry {
   // The form is about their file before any changes, so in a later round only its layers count.
   pub readonly description: Description,
@@ -205,4 +207,36 @@ pub fn Inquiry.record(edit self, take answer: Answer) -> Bool {
   @pool = pool
   @answers.push(answer)
   true
+}
+
+// Gives each pick to its question, and stops at the first that wasn't on offer.
+pub fn replay(take inquiry: Inquiry, picks: [Sign?]) -> Inquiry {
+  spec earlier = old inquiry.answers.size
+  spec taken = result.answers.size - earlier
+  claim result.description == old inquiry.description
+    and result.candidates == old inquiry.candidates
+  claim 0 <= taken <= picks.size and result.answers[..earlier] == old inquiry.answers
+  claim every i in 0..taken {
+    is_answer_of(result.answers[earlier + i], picks[i], result.candidates.value)
+  }
+
+  // It doesn't stop at a pick that was on offer.
+  claim if taken < picks.size and result.next_question() is some(question) {
+    picks[taken] is some(sign) and not question.offers(sign)
+  }
+
+  spec first = inquiry
+  for at, sign in picks {
+    invariant inquiry.answers.size == first.answers.size + at
+
+    question = inquiry.next_question() else break
+    if not inquiry.record(Answer { question, sign }) { break }
+  }
+
+  inquiry
+}
+
+// The answer is the pick, and the trail draws it from a candidate.
+spec fn is_answer_of(answer: Answer, pick: Sign?, candidates: [Stack]) -> Bool {
+  answer.sign == pick and every choice in answer.question.choices { candidates.has(choice.stack) }
 }

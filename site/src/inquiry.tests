@@ -83,6 +83,12 @@ test "an answer that no stack shows is refused" {
   expect inquiry.answers.is_empty() and inquiry.suspects.size == 5184
 }
 
+test "a replay stops at a pick that wasn't on offer, or when the questions run out" {
+  fresh = Inquiry(Description.usual())
+  expect replay(fresh, [:complete, :gaps, :contained]).answers.size == 1
+  expect replay(fresh, List<Sign?>.filled(9, none)).answers.size == 5
+}
+
 test "someone who can't tell is asked about each topic just once" {
   inquiry = after([none, none, none, none, none])
   expect inquiry.next_question() is none

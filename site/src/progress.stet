@@ -1,15 +1,15 @@
 // Someone's way through the rounds: each asks its questions, and ends in changes to make.
 import ./description { Description, could_be, fits }
 import ./following { are_remedies, could_end_as, has_same_art }
-import ./inquiry { Answer, Inquiry, agree_with, keeps_the_real_stack }
+import ./inquiry { Answer, Inquiry, agree_with, keeps_the_real_stack, picks_of, replay }
 import ./outcome { outcomes }
 import ./repair { Step }
 import ./sign { Sign }
 import ./stack { Stack }
 import ./verdict { Doubt, conclude }
 
-// What they answered in a round, the changes that they then said they had made, and the doubts that
-// were listed with those.
+// A round that's finished: what they answered, the changes that they then said they had made, and
+// the doubts that were listed with those.
 pub type Round {
   pub readonly answers: List<Answer>,
   pub readonly steps: List<Step>,
@@ -17,6 +17,7 @@ pub type Round {
 }
   claim are_remedies(@doubts)
 
+// `inquiry` is the present round's.
 pub type Progress { pub readonly earlier: List<Round>, pub readonly inquiry: Inquiry }
   // The form gives the first round its candidates.
   claim if @earlier.is_empty() {
@@ -99,8 +100,27 @@ pub fn Progress.new(take description: Description) -> Progress {
   Progress { earlier: [], inquiry: Inquiry(description) }
 }
 
-// The first round is number 1.
-pub fn Progress.round(self) -> Int { @earlier.size + 1 }
+// The present round's number. Rounds are numbered from 1, as the page shows them.
+pub fn Progress.round_number(self) -> Int { @earlier.size + 1 }
+
+// It's none for the present round, in which nothing has been changed yet.
+pub fn Progress.finished_round(self, number: Int) -> read Round? { @earlier.get(number - 1) }
+
+pub fn Progress.answers_in(self, round_number: Int) -> [Answer] {
+  require 1 <= round_number <= @round_number()
+
+  round = @finished_round(round_number) else return @inquiry.answers
+  round.answers
+}
+
+// The picks that were taken, with a list for each round.
+pub fn Progress.picks(self) -> List<List<Sign?>> {
+  @picks_before(@round_number()) + [picks_of(@inquiry.answers)]
+}
+
+pub fn Progress.picks_before(self, round_number: Int) -> List<List<Sign?>> {
+  @earlier[..round_number - 1].map(round => picks_of(round.answers))
+}
 
 // The changes that the previous round asked for.
 pub fn Progress.last_steps(self) -> [Step] {
@@ -158,57 +178,15 @@ fn Progress.go_on(edit self) -> Bool {
   true
 }
 
-// Every round so far. The last is the present one, in which nothing has been changed yet.
-pub fn Progress.rounds(self) -> List<Round> {
-  @earlier + [Round { answers: @inquiry.answers, steps: [], doubts: [] }]
-}
-
-// The picks that were taken in each round.
-pub fn Progress.picks(self) -> List<List<Sign?>> {
-  @rounds().map(round => round.answers.map(answer => answer.sign))
-}
-
 // The first list of picks carries on with the present round, and each other list starts the next.
 // It stops at the first pick, or the first new round, that wasn't on offer.
-pub fn replay_rounds(take progress: Progress, rounds: [List<Sign?>]) -> Progress {
+pub fn replay_rounds(take progress: Progress, picks: [List<Sign?>]) -> Progress {
   claim result.inquiry.description == old progress.inquiry.description
 
-  for at, picks in rounds {
+  for at, list in picks {
     if at > 0 and not progress.go_on() { break }
-    if not progress.answer(picks) { break }
+    if not progress.answer(list) { break }
   }
 
   progress
-}
-
-// Gives each pick to its question, and stops at the first that wasn't on offer.
-pub fn replay(take inquiry: Inquiry, picks: [Sign?]) -> Inquiry {
-  spec earlier = old inquiry.answers.size
-  spec taken = result.answers.size - earlier
-  claim result.description == old inquiry.description
-    and result.candidates == old inquiry.candidates
-  claim 0 <= taken <= picks.size and result.answers[..earlier] == old inquiry.answers
-  claim every i in 0..taken {
-    is_answer_of(result.answers[earlier + i], picks[i], result.candidates.value)
-  }
-
-  // It doesn't stop at a pick that was on offer.
-  claim if taken < picks.size and result.next_question() is some(question) {
-    picks[taken] is some(sign) and not question.offers(sign)
-  }
-
-  spec first = inquiry
-  for at, sign in picks {
-    invariant inquiry.answers.size == first.answers.size + at
-
-    question = inquiry.next_question() else break
-    if not inquiry.record(Answer { question, sign }) { break }
-  }
-
-  inquiry
-}
-
-// The answer is the pick, and the trail draws it from a candidate.
-spec fn is_answer_of(answer: Answer, pick: Sign?, candidates: [Stack]) -> Bool {
-  answer.sign == pick and every choice in answer.question.choices { candidates.has(choice.stack) }
 }

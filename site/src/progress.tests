@@ -4,7 +4,7 @@ import ./dial { Setting }
 import ./helpers { her_signs, order_from, order_of, permutations, usual }
 import ./order { Role }
 
-fn after(rounds: [List<Sign?>]) -> Progress { replay_rounds(Progress(Description.usual()), rounds) }
+fn after(picks: [List<Sign?>]) -> Progress { replay_rounds(Progress(Description.usual()), picks) }
 
 fn instructions(progress: Progress) -> List<Text> {
   conclude(progress.inquiry).repair.steps.map(instruction)
@@ -12,14 +12,14 @@ fn instructions(progress: Progress) -> List<Text> {
 
 test "the next round starts afresh, among what she may have now" {
   progress = after([her_signs, []])
-  expect progress.round() == 2 and progress.picks() == [her_signs, []]
+  expect progress.round_number() == 2 and progress.picks() == [her_signs, []]
   expect progress.inquiry.candidates.size == 45 and progress.inquiry.suspects.size == 45
   expect progress.inquiry.next_question()?.check.topic == :whole
 }
 
 test "there's no next round while a question is left, or with nothing to change" {
-  expect after([her_signs[..5], []]).round() == 1
-  expect after([[:complete, :clean, :contained, :darker, :fills_meet], []]).round() == 1
+  expect after([her_signs[..5], []]).round_number() == 1
+  expect after([[:complete, :clean, :contained, :darker, :fills_meet], []]).round_number() == 1
 }
 
 test "rounds are replayed up to the first step that wasn't on offer" {
@@ -43,7 +43,7 @@ test "there's no limit on rounds" {
   still_short: List<Sign?> = [:complete, :fringe, :gaps]
   progress =
     after([her_signs, [:complete, :fringe, :contained, :gaps]] + List.filled(300, still_short))
-  expect progress.round() == 302
+  expect progress.round_number() == 302
   expect instructions(progress) == ["Grow the flats until they run under the lines"]
 }
 

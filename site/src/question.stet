@@ -21,7 +21,7 @@ pub fn Check.sign_of(self, stack: Stack) -> Sign { @topic.sign_in(@picture(stack
 // at the picture as it is. Then hiding a layer uncovers whatever it was in the way of.
 pub fn checks_for(order: Order) -> List<Check> {
   (shadows, lights) = (topics_on(:shade, order), topics_on(:light, order))
-  rounds: List<(Role?, List<Topic>)> = [
+  topics_by_hidden_layer: List<(Role?, List<Topic>)> = [
     (none, [Topic.whole, Topic.edges] + shadows + lights),
     (:lines, [Topic.seams, Topic.whole] + shadows + lights),
     (:background, [Topic.whole, Topic.edges] + shadows + lights),
@@ -30,7 +30,7 @@ pub fn checks_for(order: Order) -> List<Check> {
   ]
 
   var checks = List<Check>()
-  for (hidden, topics) in rounds {
+  for (hidden, topics) in topics_by_hidden_layer {
     if hidden is some(role) and not order.has(role) { continue }
     checks += topics.map(topic => Check { topic, hidden })
   }

@@ -1,10 +1,9 @@
 import ./color { Color, rgb, white }
 import ./description { Description }
 import ./helpers { every_layer_set, order_of, permutations, usual }
-import ./inquiry { Answer, Inquiry }
+import ./inquiry { Answer, Inquiry, replay }
 import ./sample { Shot, draw_panel }
 import ./spot { Spot }
-import ./progress { replay }
 import ./wording { caption }
 
 // Every question that some run of picks leads to.

@@ -3,6 +3,7 @@ import router
 import ./color { Color }
 import ./description { Description }
 import ./dial { Dial, Setting }
+import ./inquiry { picks_of }
 import ./order { Order, Role }
 import ./progress { Progress, replay_rounds }
 import ./sign { Sign }
@@ -19,7 +20,7 @@ live visit = Query {
 
 pub live description = @visit.description
 pub live shade = @visit.shade
-pub live has_started = not @visit.rounds.is_empty()
+pub live has_started = not @visit.picks.is_empty()
 
 // This is apart from `progress` so that the candidates are only worked out once.
 live opening = Progress(@description)
@@ -28,13 +29,13 @@ live opening = Progress(@description)
 var before_pick: Progress? = none
 live resumed = if @before_pick is some(earlier) { @visit.resume(earlier) } else { none }
 
-pub live progress = @resumed else replay_rounds(@opening, @visit.rounds)
+pub live progress = @resumed else replay_rounds(@opening, @visit.picks)
 pub live inquiry = @progress.inquiry
 pub live question = @inquiry.next_question()
 pub live verdict = conclude(@inquiry)
 
 // These are the picks that were taken, which may be fewer than an edited address has.
-live rounds = @progress.picks()
+live picks = @progress.picks()
 
 fn address_of(visit: Visit) -> Href {
   query = visit.query()
@@ -71,30 +72,35 @@ pub fn edit_layers() {
 }
 
 pub fn pick(sign: Sign?) {
-  var picked = @rounds
+  var picked = @picks
   picked[picked.size - 1].push(sign)
   carry_on_to(picked)
 }
 
-pub fn go_on() { carry_on_to(@rounds + [[]]) }
+pub fn go_on() { carry_on_to(@picks + [[]]) }
 
 fn carry_on_to(take picked: List<List<Sign?>>) {
   @before_pick = @progress
   go_to(picked)
 }
 
-// Goes back to the screen that followed the first `count` answers of the round at this position,
-// and forgets all that came after it.
-pub fn reopen(position: Size, count: Size) {
-  go_to(@rounds[..position] + [@rounds[position][..count].list()])
+// Goes back to the screen that followed the first `count` answers of that round, and forgets all
+// that came after it.
+pub fn reopen(round_number: Int, count: Size) {
+  kept = picks_of(@progress.answers_in(round_number)[..count])
+  go_to(@progress.picks_before(round_number) + [kept])
 }
 
 // Before a round's first screen comes the last round's fix, or else the form.
 pub fn go_back() {
-  (position, count) = (@progress.earlier.size, @inquiry.answers.size)
-  if count == 0 { go_to(@rounds[..position]) } else { reopen(position, count - 1) }
+  (round_number, count) = (@progress.round_number(), @inquiry.answers.size)
+  if count == 0 {
+    go_to(@progress.picks_before(round_number))
+  } else {
+    reopen(round_number, count - 1)
+  }
 }
 
 fn go_to(take picked: List<List<Sign?>>) {
-  router.push(address_of(Visit { description: @description, shade: @shade, rounds: picked }))
+  router.push(address_of(Visit { description: @description, shade: @shade, picks: picked }))
 }

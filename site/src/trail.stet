@@ -23,13 +23,14 @@ pub view Trail() {
           </span>
         </button>
       </li>
-      for position, round in session.progress.rounds() key position {
-        for i, answer in round.answers key i {
-          <li><AnswerButton answer={answer} on.choose={session.reopen(position, i)}/></li>
+      // One loop has the present round too, so that its pictures aren't painted again when it ends.
+      for number in 1..=session.progress.round_number() {
+        for i, answer in session.progress.answers_in(number) key i {
+          <li><AnswerButton answer={answer} on.choose={session.reopen(number, i)}/></li>
         }
-        if not round.steps.is_empty() {
+        if session.progress.finished_round(number) is some(round) {
           <li class="made">
-            <button class="plain" on.click={session.reopen(position, round.answers.size)}>
+            <button class="plain" on.click={session.reopen(number, round.answers.size)}>
               <span class="blank" aria-hidden="true"><icons.Icon name={icons.wrench}/></span>
               <b>"You made {round.steps.size.with_noun("change", "changes")}"</b>
             </button>

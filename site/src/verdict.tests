@@ -1,11 +1,11 @@
 import ./description { Description }
 import ./dial { Setting }
 import ./helpers { her_signs, order_from, order_of, stack_of, usual }
+import ./inquiry { replay }
 import ./order { Role }
 import ./sign { Sign, Topic }
 import ./spot { Picture }
 import ./stack { Effect, Settings }
-import ./progress { replay }
 
 test "short fills can hide a halo or a wrong order, so those stay in doubt" {
   verdict = conclude(replay(Inquiry(Description.usual()), her_signs))

@@ -3,15 +3,16 @@
 import ./color { Color }
 import ./description { Description }
 import ./dial { Setting }
+import ./inquiry { picks_of }
 import ./order { Order, Role }
 import ./progress { Progress, replay_rounds }
 import ./sign { Sign }
 import ./spot { lavender }
 
-// `rounds` has each round's picks, and is empty until the questions begin. A pick is none if they
+// `picks` has a list for each round, and is empty until the questions begin. A pick is none if they
 // couldn't tell. `shade` is their shadows' paint. It's kept out of the description, so that nothing
 // that narrows down their stack can see it.
-pub data Visit { description: Description, shade: Color = lavender, rounds: List<List<Sign?>> = [] }
+pub data Visit { description: Description, shade: Color = lavender, picks: List<List<Sign?>> = [] }
 
 // A visit as the parameters of an address. A list has a dot between its words.
 pub data Query {
@@ -33,15 +34,15 @@ pub fn Visit.query(self) -> Query {
     order: if @description.is_order_known { known } else { unsure },
     told: @description.told.map(setting => setting.name).join("."),
     shade: if @description.order.has(:shadows) { @shade.hex() } else { "" },
-    picks: picks_text(@rounds),
+    picks: picks_text(@picks),
   }
 }
 
-fn picks_text(rounds: [List<Sign?>]) -> Text {
+fn picks_text(picks: [List<Sign?>]) -> Text {
   var text = ""
-  for at, picks in rounds {
+  for at, list in picks {
     text.add(if at == 0 { start } else { ".{changed}" })
-    for pick in picks { text.add(".{pick?.name else unsure}") }
+    for pick in list { text.add(".{pick?.name else unsure}") }
   }
 
   text
@@ -56,7 +57,7 @@ pub fn Query.visit(self) -> Visit {
   description = read_description(@layers, @order, @told)
     else return Visit { description: Description.usual() }
   shade = if description.order.has(:shadows) { Color.from_hex(@shade) } else { none }
-  Visit { description, shade: shade else lavender, rounds: read_rounds(@picks) }
+  Visit { description, shade: shade else lavender, picks: read_picks(@picks) }
 }
 
 // The questions, tallies and changes follow from the description and the picks alone. So whatever
@@ -64,7 +65,7 @@ pub fn Query.visit(self) -> Visit {
 pub proof fn the_shade_changes_no_answer(query: Query, shade: Text) {
   spec recolored = Query { ..query, shade }.visit()
   claim recolored.description == query.visit().description
-  claim recolored.rounds == query.visit().rounds
+  claim recolored.picks == query.visit().picks
 }
 
 fn read_description(layers: Str, certainty: Str, told: Str) -> Description? {
@@ -78,31 +79,30 @@ fn read_description(layers: Str, certainty: Str, told: Str) -> Description? {
   description
 }
 
-fn read_rounds(text: Str) -> List<List<Sign?>> {
+fn read_picks(text: Str) -> List<List<Sign?>> {
   words = text.split('.').list()
   if words.first() != start { return [] }
-  var rounds: List<List<Sign?>> = [[]]
+  var picks: List<List<Sign?>> = [[]]
   for word in words[1..] {
     if word == changed {
-      rounds.push([])
+      picks.push([])
       continue
     }
 
     sign = Sign.from_name(word)
     if sign is none and word != unsure { break }
-    rounds[rounds.size - 1].push(sign)
+    picks[picks.size - 1].push(sign)
   }
 
-  rounds
+  picks
 }
 
-// Replays just the picks that `earlier` hasn't had. It's none unless the visit began as that did.
-pub fn Visit.resume(self, earlier: Progress) -> Progress? {
-  claim if result is some(progress) { progress.inquiry.description == @description }
+// Replays just the picks that `progress` hasn't had. It's none unless the visit began as that did.
+pub fn Visit.resume(self, progress: Progress) -> Progress? {
+  claim if result is some(resumed) { resumed.inquiry.description == @description }
 
-  if earlier.inquiry.description != @description { return none }
-  (taken, present) = (earlier.picks(), earlier.round() - 1)
-  rounds = try @rounds.strip_prefix(taken[..present])
-  picks = try (try rounds.first()).strip_prefix(taken[present])
-  replay_rounds(earlier, [picks.list()] + rounds[1..])
+  if progress.inquiry.description != @description { return none }
+  unfinished = try @picks.strip_prefix(progress.picks_before(progress.round_number()))
+  new_picks = try (try unfinished.first()).strip_prefix(picks_of(progress.inquiry.answers))
+  replay_rounds(progress, [new_picks.list()] + unfinished[1..])
 }

@@ -1,7 +1,5 @@
 import ./color { rgb }
 import ./helpers { order_from, order_of }
-import ./inquiry { Inquiry }
-import ./progress { replay }
 
 test "a visit is written in words" {
   description = Description {
@@ -10,7 +8,7 @@ test "a visit is written in words" {
     told: [:lines_clear, :flats_normal],
   }
 
-  expect Visit { description, rounds: [[some(:lines_buried), none]] }.query() == Query {
+  expect Visit { description, picks: [[some(:lines_buried), none]] }.query() == Query {
     layers: "flats.lines",
     order: "known",
     told: "lines_clear.flats_normal",
@@ -19,7 +17,7 @@ test "a visit is written in words" {
 }
 
 test "each later round starts with a word of its own" {
-  visit = Visit { description: Description.usual(), rounds: [[some(:gaps)], [none], [], []] }
+  visit = Visit { description: Description.usual(), picks: [[some(:gaps)], [none], [], []] }
   expect visit.query().picks == "start.gaps.changed.unsure.changed.changed"
 }
 
@@ -28,7 +26,7 @@ test "a visit reads back the same" (
   is_order_known: Bool,
   told: List<Setting>,
   shade: Color,
-  rounds: List<List<Sign?>>,
+  picks: List<List<Sign?>>,
 ) {
   var description = Description { order: order_from(roles), is_order_known }
   for setting in told {
@@ -36,14 +34,14 @@ test "a visit reads back the same" (
   }
 
   kept = if description.order.has(:shadows) { shade } else { lavender }
-  expect Visit { description, shade, rounds }.query().visit()
-    == Visit { description, shade: kept, rounds }
+  expect Visit { description, shade, picks }.query().visit()
+    == Visit { description, shade: kept, picks }
 }
 
 test "a color that can't be read gives lavender, and the rest is still followed" {
   shade = each("", "mud", "a0785", "a078500", "a0785000", "a078", "+a0785", "a0785g", "é7850")
   expect Query { layers: "lines.shadows.flats.background", shade, picks: "start.complete" }.visit()
-    == Visit { description: Description.usual(), shade: rgb(0xb39ddb), rounds: [[some(:complete)]] }
+    == Visit { description: Description.usual(), shade: rgb(0xb39ddb), picks: [[some(:complete)]] }
 }
 
 test "without shadows, a color is neither written nor read" {
@@ -67,13 +65,7 @@ test "settings of missing layers, and words that mean nothing, are dropped" {
   }.visit()
 
   expect visit.description.told == [:lines_clear]
-  expect visit.rounds == [[some(:on_white)]]
-}
-
-test "a replay stops at a pick that wasn't on offer, or when the questions run out" {
-  fresh = Inquiry(Description.usual())
-  expect replay(fresh, [:complete, :gaps, :contained]).answers.size == 1
-  expect replay(fresh, List<Sign?>.filled(9, none)).answers.size == 5
+  expect visit.picks == [[some(:on_white)]]
 }
 
 // Every run of picks that the questions take, finished or not, in this round and `more` after it.
@@ -89,7 +81,7 @@ fn runs_from(progress: Progress, more: Int) -> List<Progress> {
 }
 
 fn visit_of(progress: Progress) -> Visit {
-  Visit { description: progress.inquiry.description, rounds: progress.picks() }
+  Visit { description: progress.inquiry.description, picks: progress.picks() }
 }
 
 test "carrying on from any earlier screen is the same as starting afresh" {
@@ -98,7 +90,7 @@ test "carrying on from any earlier screen is the same as starting afresh" {
     runs_from(Progress(Description { order: order_of([:lines, :flats]), is_order_known }), 1)
   })
 
-  expect runs.any(run => run.round() == 2)
+  expect runs.any(run => run.round_number() == 2)
   for earlier in runs {
     for later in runs {
       if visit_of(later).resume(earlier) is some(resumed) { expect resumed == later }

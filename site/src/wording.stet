@@ -23,7 +23,7 @@ pub table hint(topic: Topic) -> Str {
 }
 
 pub table swap_notice(swap: Swap) -> Str {
-  :black_or_white => "Your paint color is close to black or white, so the shadows are lavender for this question. Please answer about a test stroke."
+  :black_or_white      => "Your paint color is close to black or white, so the shadows are lavender for this question. Please answer about a test stroke."
   :pictures_look_alike => "In your paint color, some of these pictures would look alike, so their shadows are lavender for this question."
 }
 
