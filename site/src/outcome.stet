@@ -1,9 +1,9 @@
 // What someone may have once they say that they've made the changes.
-import ./following { after_doubt, could_act_on, could_end_as, could_make, could_reclip, is_slip }
-import ./order { Role }
+import ./following { acted_on, follow, has_move, slips, with_clipping_switched }
+import ./following_spec { after_doubt, could_act_on, could_end_as, could_make, could_reclip }
 import ./repair { Step }
 import ./stack { Stack }
-import ./verdict { Doubt, follow }
+import ./verdict { Doubt }
 
 // The likeliest come first: each suspect with every change made, then each one's slips, then all of
 // those with other clipping, and then with doubts acted on. A stack that's reached twice keeps its
@@ -29,21 +29,6 @@ fn after_changes(steps: [Step], suspects: [Stack]) -> Set<Stack> {
   done = suspects.map(suspect => follow(steps, suspect))
   slipped = suspects.flat_map(suspect => slips(steps, suspect))
   Set.of(done + slipped)
-}
-
-fn slips(steps: [Step], suspect: Stack) -> List<Stack> {
-  claim every stack: Stack { result.has(stack) == is_slip(suspect, steps, stack) }
-
-  var found = List.filled_by(steps.size, at => follow(steps[..at] + steps[at + 1..], suspect))
-
-  // In a painting program, a move can undo the clipping.
-  if has_move(steps) {
-    done = follow(steps, suspect)
-    if suspect.order.has(:shadows) { found.push(unclipped(done, :shadows)) }
-    if suspect.order.has(:highlights) { found.push(unclipped(done, :highlights)) }
-  }
-
-  found
 }
 
 // After a move they're told to check the clipping, and may do all of that, or some, or none.
@@ -81,33 +66,4 @@ fn with_any_doubts(take stacks: Set<Stack>, doubts: [Doubt]) -> Set<Stack> {
   }
 
   stacks
-}
-
-// It's none if the stack is as the doubt says already.
-fn acted_on(stack: Stack, doubt: Doubt) -> Stack? {
-  claim (result else stack) == after_doubt(stack, doubt)
-
-  after = match doubt {
-    :order => Stack { ..stack, order: stack.order.corrected() }
-    // It only asks for Multiply if there's white on the layer.
-    :setting(:lines_multiply) if stack.settings.paper == :clear => return none
-    :setting(setting) => Stack { ..stack, settings: setting.applied_to(stack.settings) }
-  }
-
-  if after == stack { none } else { after }
-}
-
-fn has_move(steps: [Step]) -> Bool { steps.any(step => step.change is :move(_, _)) }
-
-fn with_clipping_switched(take stack: Stack, role: Role) -> Stack {
-  if stack.order.has(role) {
-    stack.settings.set_clipped(role, not stack.settings.is_clipped(role))
-  }
-
-  stack
-}
-
-fn unclipped(take stack: Stack, role: Role) -> Stack {
-  stack.settings.set_clipped(role, false)
-  stack
 }

@@ -1,6 +1,6 @@
 // Someone's way through the rounds: each asks its questions, and ends in changes to make.
 import ./description { Description, could_be, fits }
-import ./following { are_remedies, could_end_as, has_same_art }
+import ./following_spec { are_remedies, could_end_as, has_same_art }
 import ./inquiry { Answer, Inquiry, agree_with, keeps_the_real_stack, picks_of, replay }
 import ./outcome { outcomes }
 import ./repair { Step }

@@ -1,9 +1,8 @@
 // What the page concludes: the repair, and whatever the answers left open.
 import ./dial { Dial, Setting }
-import ./following {
-  after_doubts, after_steps, doubts_put_right, is_mended, is_whited_out, line_blend_carries_over,
-  needs,
-}
+import ./following { follow }
+import ./following_lemmas { doubts_put_right, line_blend_carries_over }
+import ./following_spec { after_doubts, after_steps, is_mended, is_whited_out, needs }
 import ./inquiry { Answer, Inquiry }
 import ./repair { Repair, Step, changed, repair }
 import ./stack { Stack }
@@ -79,19 +78,6 @@ fn would_white_out(steps: [Step], suspect: Stack) -> Bool {
   if suspect.settings.paper != :white or suspect.order.is_above(:lines, :flats) { return false }
   after = follow(steps, suspect)
   after.settings.line_blend == :normal and after.order.is_above(:lines, :flats)
-}
-
-pub fn follow(steps: [Step], suspect: Stack) -> Stack {
-  claim result == after_steps(suspect, steps)
-
-  var stack = suspect
-  for step in steps {
-    // The step says either to grow the flats or to trim them, and neither mends the other's fault.
-    if step.change == :tuck_fills and stack.settings.edge != step.before.settings.edge { continue }
-    stack = changed(stack, step.change)
-  }
-
-  stack
 }
 
 // The suspects are in order of likelihood, so the doubts are too.
