@@ -1,4 +1,5 @@
 // The words of the conclusion: what to change, and why.
+import ./following { may_upset_clipping }
 import ./order { Role }
 import ./programs { Program, directions }
 import ./repair { Repair, Step }
@@ -71,10 +72,9 @@ pub fn repeat_notice(step: Step, last_time: [Step]) -> Str? {
   "We asked for this last time, and it may not have taken. Check that the right layer is selected."
 }
 
-// A move never changes the clipping in our stacks, but it can in a painting program.
 pub fn clipping_reminder(plan: Repair) -> Text? {
   clipped = [Role.highlights, Role.shadows].filter(role => plan.end.order.has(role))
-  if clipped.is_empty() or not plan.steps.any(step => step.change is :move(_, _)) { return none }
+  if clipped.is_empty() or not may_upset_clipping(plan.steps) { return none }
   nouns = clipped.map(role => role.noun).join(" and ")
   "Moving a layer can turn clipping on or off. Afterwards, check that the {nouns} are clipped to the flats, and that nothing else is clipped."
 }

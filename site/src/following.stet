@@ -1,5 +1,5 @@
 // What becomes of a stack when someone follows the page's advice, or slips in doing so.
-import ./following_spec { after_doubt, after_steps, is_slip }
+import ./following_spec { after_doubt, after_steps, has_move, is_slip }
 import ./order { Role }
 import ./repair { Step, changed }
 import ./stack { Stack }
@@ -19,39 +19,42 @@ pub fn follow(steps: [Step], suspect: Stack) -> Stack {
   stack
 }
 
+// The stack after each single slip: a step that's left out, or clipping that's lost to a move.
 pub fn slips(steps: [Step], suspect: Stack) -> List<Stack> {
   claim every stack: Stack { result.has(stack) == is_slip(suspect, steps, stack) }
 
   var found = List.filled_by(steps.size, at => follow(steps[..at] + steps[at + 1..], suspect))
 
-  // In a painting program, a move can undo the clipping.
-  if has_move(steps) {
+  // `outcomes` would reach these anyway, with every other clipping. Being slips ranks them ahead of
+  // those, and so decides which stack is taken for theirs when several fit.
+  if may_upset_clipping(steps) {
     done = follow(steps, suspect)
-    if suspect.order.has(:shadows) { found.push(unclipped(done, :shadows)) }
-    if suspect.order.has(:highlights) { found.push(unclipped(done, :highlights)) }
+    if suspect.order.has(:shadows) { found.push(with_clipping(done, :shadows, false)) }
+    if suspect.order.has(:highlights) { found.push(with_clipping(done, :highlights, false)) }
   }
 
   found
 }
 
-pub fn has_move(steps: [Step]) -> Bool { steps.any(step => step.change is :move(_, _)) }
+// A move never changes the clipping in our stacks, but it can in a painting program. The reminder
+// and the next round's candidates both go by this, since that round has to allow for the reminder.
+pub fn may_upset_clipping(steps: [Step]) -> Bool {
+  claim result == has_move(steps)
 
-pub fn with_clipping_switched(take stack: Stack, role: Role) -> Stack {
-  if stack.order.has(role) {
-    stack.settings.set_clipped(role, not stack.settings.is_clipped(role))
-  }
+  steps.any(step => step.change is :move(_, _))
+}
 
+// A stack that lacks the layer is left as it is.
+pub fn with_clipping(take stack: Stack, role: Role, is_clipped: Bool) -> Stack {
+  if stack.order.has(role) { stack.settings.set_clipped(role, is_clipped) }
   stack
 }
 
-fn unclipped(take stack: Stack, role: Role) -> Stack {
-  stack.settings.set_clipped(role, false)
-  stack
-}
-
-// It's none if the stack is as the doubt says already.
+// The stack once they've done as the doubt says, or none if that changes nothing. Most doubts leave
+// most stacks alone, and none saves `outcomes` from looking each of those up in its set again.
 pub fn acted_on(stack: Stack, doubt: Doubt) -> Stack? {
   claim (result else stack) == after_doubt(stack, doubt)
+  claim result != stack
 
   after = match doubt {
     :order => Stack { ..stack, order: stack.order.corrected() }

@@ -69,7 +69,7 @@ pub spec fn could_reclip(stack: Stack, steps: [Step], after: Stack) -> Bool {
   after == Stack { ..stack, settings }
 }
 
-spec fn has_move(steps: [Step]) -> Bool {
+pub spec fn has_move(steps: [Step]) -> Bool {
   any step in steps { step.change is :move(_, _) }
 }
 

@@ -1,6 +1,7 @@
 // What someone may have once they say that they've made the changes.
-import ./following { acted_on, follow, has_move, slips, with_clipping_switched }
+import ./following { acted_on, follow, may_upset_clipping, slips, with_clipping }
 import ./following_spec { after_doubt, could_act_on, could_end_as, could_make, could_reclip }
+import ./order { Role }
 import ./repair { Step }
 import ./stack { Stack }
 import ./verdict { Doubt }
@@ -37,12 +38,16 @@ fn with_any_clipping(take stacks: Set<Stack>, steps: [Step]) -> Set<Stack> {
     result.has(stack) == any made in old stacks { could_reclip(made, steps, stack) }
   }
 
-  if has_move(steps) {
+  if may_upset_clipping(steps) {
     stacks.extend(stacks.map(stack => with_clipping_switched(stack, :shadows)))
     stacks.extend(stacks.map(stack => with_clipping_switched(stack, :highlights)))
   }
 
   stacks
+}
+
+fn with_clipping_switched(stack: Stack, role: Role) -> Stack {
+  with_clipping(stack, role, not stack.settings.is_clipped(role))
 }
 
 // There can be 256 choices of doubts, so it takes one doubt at a time, over all that it has so far.

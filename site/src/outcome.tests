@@ -1,7 +1,6 @@
 import ./advice { instruction, thing_to_check }
 import ./colorist { after_checking, after_doing, after_reclipping, after_slipping }
 import ./helpers { order_from, spilled, stack_of, usual }
-import ./order { Role }
 import ./repair { repair }
 import ./stack { Effect, Settings }
 
