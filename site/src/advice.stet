@@ -4,14 +4,15 @@ import ./order { Role }
 import ./programs { Program, directions }
 import ./repair { Repair, Step }
 import ./stack { Blend, Edge, Paper }
-import ./verdict { Doubt, Verdict }
+import ./verdict { Doubt, Ending, Verdict }
 
-pub fn headline(round: Int, changes: Int) -> Text {
-  match (round, changes) {
-    (1, 0) => "We found nothing to change"
-    (1, _) => "{changes.with_noun("change", "changes")} should fix it"
-    (_, 0) => "That should have fixed it"
-    else => "{changes.with_noun("more change", "more changes")} should fix it"
+pub fn headline(round_number: Int, ending: Ending) -> Text {
+  match (round_number, ending) {
+    (1, :changes(count)) => "{count.with_noun("change", "changes")} should fix it"
+    (_, :changes(count)) => "{count.with_noun("more change", "more changes")} should fix it"
+    (1, :no_changes) => "We found nothing to change"
+    (_, :no_changes) => "That should have fixed it"
+    (_, :inconclusive) => "We couldn’t narrow it down"
   }
 }
 

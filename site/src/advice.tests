@@ -4,12 +4,14 @@ import ./repair { Change, changed, repair }
 import ./stack { Effect, Settings, Stack }
 
 test headline {
-  1, 0 => "We found nothing to change"
-  1, 1 => "1 change should fix it"
-  1, 2 => "2 changes should fix it"
-  2, 0 => "That should have fixed it"
-  2, 1 => "1 more change should fix it"
-  3, 2 => "2 more changes should fix it"
+  1, :no_changes   => "We found nothing to change"
+  1, :changes(1)   => "1 change should fix it"
+  1, :changes(2)   => "2 changes should fix it"
+  2, :no_changes   => "That should have fixed it"
+  2, :changes(1)   => "1 more change should fix it"
+  3, :changes(2)   => "2 more changes should fix it"
+  1, :inconclusive => "We couldn’t narrow it down"
+  2, :inconclusive => "We couldn’t narrow it down"
 }
 
 test "each kind of change has its own instruction and reason" {

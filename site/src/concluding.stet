@@ -1,73 +1,28 @@
-// A round's last screen: before and after, the changes, and the two stacks. With no changes, it has
-// one picture and one stack.
+// A round's last screen, which has one of three endings.
 import icons { Icon }
 import extra/zoomable { Zoom, Zoomable }
-import ./advice { headline, instruction, reason, thing_to_check }
+import ./advice { headline, thing_to_check }
 import ./canvas { PictureCanvas }
 import ./changes { Changes }
-import ./repair { Repair, Step }
-import ./sample { Shot }
+import ./repair { Repair }
 import ./session
 import ./spot { Picture }
 import ./stack { Stack }
 import ./stack_list { StackList }
 import ./verdict { Doubt, Verdict }
 
+const likeliest_note =
+  "Wherever you weren’t sure, “Your stack” has the likeliest setting that fits your answers."
+
 pub view Concluding(verdict: Verdict) {
-  plan = verdict.repair
-  is_inconclusive = verdict.is_inconclusive(session.inquiry.answers)
+  ending = verdict.ending(session.inquiry.answers)
+  title = headline(session.progress.round_number(), ending)
 
   <div class="concluding">
-    <hgroup>
-      <h1 tabindex="-1" autofocus>
-        if is_inconclusive {
-          "We couldn’t narrow it down"
-        } else {
-          {headline(session.progress.round_number(), plan.steps.size)}
-        }
-      </h1>
-      if not plan.steps.is_empty() {
-        <p>
-          "Here’s our fox in your stack, and in the corrected one. Zoom in on either to compare them."
-        </p>
-      }
-    </hgroup>
-    if is_inconclusive {
-      <Doubts title="What to check" doubts={verdict.doubts}>
-        "Any of these could be the trouble. To narrow it down, go back to a question that you skipped, by choosing an “I can’t tell” in your answers."
-      </Doubts>
-    }
-    if session.inquiry.was_look_overruled {
-      <p class="alert warning">
-        "What you saw with the line art hidden doesn’t fit the edges that you picked earlier. We went by the hidden line art, which is easier to judge."
-      </p>
-    }
-    if plan.steps.is_empty() {
-      <Unchanged plan={plan}/>
-    } else {
-      <BeforeAndAfter plan={plan}/>
-      <Changes verdict={verdict}/>
-      <div class="pair stacks">
-        <StackList title="Your stack" stack={plan.start} plan={plan}/>
-        <StackList title="Corrected stack" stack={plan.end} plan={plan} is_corrected/>
-      </div>
-    }
-    <small class="muted">
-      "Wherever you weren’t sure, “Your stack” has the likeliest setting that fits your answers."
-      // The doubt about the order names the corrected stack, which isn't drawn here.
-      if plan.steps.is_empty() and verdict.doubts.has(:order) {
-        " It needs no changes, so it’s also the corrected stack."
-      }
-    </small>
-    if not verdict.doubts.is_empty() and not is_inconclusive {
-      <Doubts title="If it still looks wrong" doubts={verdict.doubts}>
-        "Your answers also fit some less likely stacks, which these would take care of."
-      </Doubts>
-    }
-    if plan.steps.is_empty() {
-      <p>
-        "This page can’t see opacity, masks, groups, or scenery that shares the flats’ layer. If it still looks wrong, check those."
-      </p>
+    match ending {
+      :changes(_) => <WithChanges verdict={verdict} title={title}/>
+      :no_changes => <WithNoChanges verdict={verdict} title={title}/>
+      :inconclusive => <Inconclusive verdict={verdict} title={title}/>
     }
     <footer>
       <button class="inked" on.click={session.go_back()}>
@@ -80,6 +35,54 @@ pub view Concluding(verdict: Verdict) {
   </div>
 }
 
+view WithChanges(verdict: Verdict, title: Str) {
+  plan = verdict.repair
+
+  <hgroup>
+    <Heading title={title}/>
+    <p>
+      "Here’s our fox in your stack, and in the corrected one. Zoom in on either to compare them."
+    </p>
+  </hgroup>
+  <AnyDisagreement/>
+  <BeforeAndAfter plan={plan}/>
+  <Changes verdict={verdict}/>
+  <div class="pair stacks">
+    <StackList title="Your stack" stack={plan.start} plan={plan}/>
+    <StackList title="Corrected stack" stack={plan.end} plan={plan} is_corrected/>
+  </div>
+  <small class="muted">{likeliest_note}</small>
+  <AnyDoubts doubts={verdict.doubts}/>
+}
+
+view WithNoChanges(verdict: Verdict, title: Str) {
+  <hgroup><Heading title={title}/></hgroup>
+  <AnyDisagreement/>
+  <Unchanged verdict={verdict}/>
+  <AnyDoubts doubts={verdict.doubts}/>
+  <OutOfSight/>
+}
+
+view Inconclusive(verdict: Verdict, title: Str) {
+  <hgroup><Heading title={title}/></hgroup>
+  <Doubts title="What to check" doubts={verdict.doubts}>
+    "Any of these could be the trouble. To narrow it down, go back to a question that you skipped, by choosing an “I can’t tell” in your answers."
+  </Doubts>
+  <AnyDisagreement/>
+  <Unchanged verdict={verdict}/>
+  <OutOfSight/>
+}
+
+view Heading(title: Str) { <h1 tabindex="-1" autofocus>{title}</h1> }
+
+view AnyDisagreement() {
+  if session.inquiry.was_look_overruled {
+    <p class="alert warning">
+      "What you saw with the line art hidden doesn’t fit the edges that you picked earlier. We went by the hidden line art, which is easier to judge."
+    </p>
+  }
+}
+
 view BeforeAndAfter(plan: Repair) {
   // The two frames share this, so they always show the same part of the panel.
   var zoom = Zoom()
@@ -90,13 +93,20 @@ view BeforeAndAfter(plan: Repair) {
   </div>
 }
 
-view Unchanged(plan: Repair) {
+// One picture and one stack, since there's nothing to compare them with.
+view Unchanged(verdict: Verdict) {
   var zoom = Zoom()
+  plan = verdict.repair
 
   <div class="pair stacks unchanged">
     <Zoomed label="Our fox in your stack" stack={plan.start} zoom={edit @zoom}/>
     <StackList title="Your stack" stack={plan.start} plan={plan}/>
   </div>
+  <small class="muted">
+    {likeliest_note}
+    // The doubt about the order names the corrected stack, which isn't drawn here.
+    if verdict.doubts.has(:order) { " It needs no changes, so it’s also the corrected stack." }
+  </small>
 }
 
 view Zoomed(label: Str, stack: Stack, edit zoom: Zoom) {
@@ -110,6 +120,14 @@ view Zoomed(label: Str, stack: Stack, edit zoom: Zoom) {
   </figure>
 }
 
+view AnyDoubts(doubts: [Doubt]) {
+  if not doubts.is_empty() {
+    <Doubts title="If it still looks wrong" doubts={doubts}>
+      "Your answers also fit some less likely stacks, which these would take care of."
+    </Doubts>
+  }
+}
+
 view Doubts(title: Str, doubts: [Doubt], children: view()) {
   <section class="doubts">
     <h2>{title}</h2>
@@ -118,4 +136,10 @@ view Doubts(title: Str, doubts: [Doubt], children: view()) {
       for i, doubt in doubts key i { <li>{thing_to_check(doubt)}</li> }
     </ul>
   </section>
+}
+
+view OutOfSight() {
+  <p>
+    "This page can’t see opacity, masks, groups, or scenery that shares the flats’ layer. If it still looks wrong, check those."
+  </p>
 }

@@ -67,9 +67,14 @@ pub fn conclude(inquiry: Inquiry) -> Verdict {
   Verdict { doubts, repair: plan }
 }
 
-// Whether there may be nothing to change only because a question was skipped.
-pub fn Verdict.is_inconclusive(self, answers: [Answer]) -> Bool {
-  @repair.steps.is_empty() and not @doubts.is_empty() and answers.any(answer => answer.sign is none)
+// How a round ends. It's inconclusive if there may be nothing to change only because a question was
+// skipped.
+pub type Ending = changes(count: Int) | no_changes | inconclusive
+
+pub fn Verdict.ending(self, answers: [Answer]) -> Ending {
+  if not @repair.steps.is_empty() { return :changes(@repair.steps.size) }
+  was_any_skipped = answers.any(answer => answer.sign is none)
+  if was_any_skipped and not @doubts.is_empty() { :inconclusive } else { :no_changes }
 }
 
 fn would_white_out(steps: [Step], suspect: Stack) -> Bool {
