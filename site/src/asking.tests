@@ -7,6 +7,7 @@ import ./captions {
 import ./helpers { order_of }
 import ./description { Description }
 import ./inquiry { Answer, Inquiry }
+import ./inquiry_helpers { screens_from }
 import ./page_helpers {
   after_picking, after_picture, beside_ear, changes, color_in, expect_picture, form_in, fur,
   heading, her_changes, her_fix, her_picks, landmarks, lavender_paint, made_them, pick_each,
@@ -144,17 +145,6 @@ test "every choice, and every answer in the trail, is drawn from its own stack" 
   }
 }
 
-// Adds an address for each check that some run of picks leads to, unless it has one.
-fn find_checks(inquiry: Inquiry, address: Str, edit found: Map<Check, Text>) {
-  question = inquiry.next_question() else return
-  _ = found.get_or_insert(question.check, address)
-  for choice in question.choices {
-    var next = inquiry
-    expect next.record(Answer { question, sign: choice.sign })
-    find_checks(next, "{address}.{choice.sign.name}", edit found)
-  }
-}
-
 // The codes of the shadows' and the highlights' paints that the check's answer is read from.
 fn paints_behind(check: Check) -> List<Text> {
   [Role.shadows, Role.highlights].filter_map(role => {
@@ -166,11 +156,17 @@ fn paints_behind(check: Check) -> List<Text> {
 // Her own paint may show something else, so she has to be told which paint an answer stands for.
 test "every question names the paint that its answer is read in, whatever her own is" {
   set_time_limit(300s)
+
+  // An address for each check that some run of picks leads to.
   var found = Map<Check, Text>()
   for left_out in [Role.highlights, Role.shadows, Role.background] {
     roles = Role.all.filter(role => role != left_out)
     address = "/?layers={roles.map(role => role.name).join(".")}&picks=start"
-    find_checks(Inquiry(Description { order: order_of(roles) }), address, edit found)
+    for screen in screens_from(Inquiry(Description { order: order_of(roles) })) {
+      question = screen.question else continue
+      picks = screen.inquiry.answers.filter_map(answer => ".{(try answer.sign).name}")
+      _ = found.get_or_insert(question.check, address + picks.join(""))
+    }
   }
 
   for topic in Topic.all {

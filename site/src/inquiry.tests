@@ -3,6 +3,7 @@ import ./dial { Setting }
 import ./helpers {
   every_layer_set, her_signs, order_from, order_of, permutations, spilled, stack_of, usual,
 }
+import ./inquiry_helpers { answered_truly, screens_from }
 import ./order { Role }
 import ./sign { Topic }
 import ./stack { Settings }
@@ -102,28 +103,14 @@ test "true answers keep the real stack among the suspects" (
   pick: u16,
 ) {
   set_time_limit(120s)
-  var inquiry = Inquiry(Description { order: order_from(roles), is_order_known, told })
-  real = copy inquiry.suspects[Int(pick) * 7919 % inquiry.suspects.size]
-  while inquiry.next_question() is some(question) {
-    sign = question.check.sign_of(real)
-    expect question.offers(sign)
-    expect inquiry.record(Answer { question, sign })
-  }
-
+  start = Inquiry(Description { order: order_from(roles), is_order_known, told })
+  real = start.suspects[Int(pick) * 7919 % start.suspects.size]
+  inquiry = answered_truly(start, real)
   expect inquiry.suspects.has(real) and not inquiry.was_look_overruled
 }
 
-// Follows every choice, and returns each way to reach the end.
 fn endings(inquiry: Inquiry) -> List<Inquiry> {
-  question = inquiry.next_question() else return [inquiry]
-  question.choices.flat_map(choice => {
-    var next = inquiry
-    if not next.record(Answer { question, sign: choice.sign }) {
-      panic("An offered choice was refused.")
-    }
-
-    endings(next)
-  })
+  screens_from(inquiry).filter(screen => screen.question is none).map(screen => screen.inquiry)
 }
 
 test "every choice that's offered is taken, and leads to an end" {

@@ -2,6 +2,7 @@ import ./advice { instruction, thing_to_check }
 import ./colorist { after_checking, after_doing, after_obeying, after_reclipping, after_slipping }
 import ./dial { Setting }
 import ./helpers { her_signs, order_from, order_of, permutations, usual }
+import ./inquiry_helpers { answered_truly }
 import ./order { Role }
 
 fn after(picks: [List<Sign?>]) -> Progress { replay_rounds(Progress(Description.usual()), picks) }
@@ -47,17 +48,6 @@ test "there's no limit on rounds" {
   expect instructions(progress) == ["Grow the flats until they run under the lines"]
 }
 
-// Picks the look that `real` has at each of this round's questions.
-fn answered_truly(take progress: Progress, real: Stack) -> Progress {
-  while progress.inquiry.next_question() is some(question) {
-    sign = question.check.sign_of(real)
-    expect question.offers(sign)
-    expect progress.answer([sign])
-  }
-
-  progress
-}
-
 test "with true answers, a slip in any list, any clipping and any doubts, her stack stays possible" (
   roles: List<Role>,
   told: List<Setting>,
@@ -72,7 +62,7 @@ test "with true answers, a slip in any list, any clipping and any doubts, her st
 
   // The tests of how far pictures differ cover these stacks, so no round may leave them.
   known = Set.of(Description { order: first.order }.candidates())
-  progress = answered_truly(progress, real)
+  expect progress.answer(picks_of(answered_truly(progress.inquiry, real).answers))
   for (slip, clipping, heeded) in lists {
     words = instructions(progress)
     if words.is_empty() { break }
@@ -85,7 +75,7 @@ test "with true answers, a slip in any list, any clipping and any doubts, her st
     }
 
     expect progress.go_on()
-    progress = answered_truly(progress, real)
+    expect progress.answer(picks_of(answered_truly(progress.inquiry, real).answers))
     expect progress.inquiry.suspects.has(real) and not progress.inquiry.was_look_overruled
     for stack in progress.inquiry.candidates.value { expect known.has(stack) }
   }

@@ -1,22 +1,11 @@
 import ./color { Color, rgb, white }
 import ./description { Description }
 import ./helpers { every_layer_set, order_of, permutations, usual }
-import ./inquiry { Answer, Inquiry, replay }
+import ./inquiry { Inquiry, replay }
+import ./inquiry_helpers { screens_from }
 import ./sample { Shot, draw_panel }
 import ./spot { Spot }
 import ./wording { caption }
-
-// Every question that some run of picks leads to.
-fn questions_from(inquiry: Inquiry) -> List<Question> {
-  question = inquiry.next_question() else return []
-  var found: List<Question> = [question]
-  for choice in question.choices {
-    var next = inquiry
-    if next.record(Answer { question, sign: choice.sign }) { found += questions_from(next) }
-  }
-
-  found
-}
 
 // How many pixels show each of the panel's spots.
 fn areas(panel: Panel) -> List<Int> {
@@ -54,9 +43,9 @@ test "any two choices have different captions, and plainly differ on 2% of their
   set_time_limit(120s)
   panels = Shot.all.map(draw_panel)
   counts = panels.map(areas)
-  for question in layer_sets.flat_map(roles => questions_from(Inquiry(Description {
-    order: order_of(roles),
-  }))) {
+  for question in layer_sets
+      .flat_map(roles => screens_from(Inquiry(Description { order: order_of(roles) })))
+      .filter_map(screen => screen.question) {
     check = question.check
     shot = Int(check.topic.shot)
     for later, b in question.choices {
@@ -89,7 +78,7 @@ test "a question keeps her color just when its pictures plainly differ, and it n
   is_extreme = [rgb(0x000000), rgb(0xfefefe), white].has(own)
   panels = Shot.all.map(draw_panel)
   counts = panels.map(areas)
-  for question in questions_from(Inquiry(Description.usual())) {
+  for question in screens_from(Inquiry(Description.usual())).filter_map(screen => screen.question) {
     shot = Int(question.check.topic.shot)
     is_clear = is_clear_in(own, question, panels[shot], counts[shot])
     is_of_shadows = question.check.topic is :shadow_reach | :shadow_tone

@@ -2,6 +2,7 @@ import ./description { Description }
 import ./dial { Setting }
 import ./helpers { her_signs, order_from, order_of, stack_of, usual }
 import ./inquiry { replay }
+import ./inquiry_helpers { answered_truly }
 import ./order { Role }
 import ./sign { Sign, Topic }
 import ./spot { Picture }
@@ -42,8 +43,11 @@ test "no step is added for a halo, or for paper that was over the flats already"
 
   // The background shows through, which rules out paper but not a halo.
   real = stack_of([:flats, :lines, :background])
-  inquiry =
-    answered_truly(Description { order: real.order, is_order_known: true }, real, skipped: :edges)
+  inquiry = answered_truly(
+    Inquiry(Description { order: real.order, is_order_known: true }),
+    real,
+    skipped: :edges,
+  )
   expect inquiry.suspects.has(Stack { ..real, settings: Settings { paper: :halo } })
   expect conclude(inquiry).repair.changes() == [:move(:lines, none)]
   expect conclude(inquiry).doubts.has(:setting(:lines_multiply))
@@ -89,24 +93,9 @@ test "growing the flats isn't counted on to mend flats that may run over" {
   expect conclude(inquiry).doubts.has(:setting(:fills_tucked))
 }
 
-// Picks the look that `real` has at each question, or "I can't tell" if it isn't on offer or is
-// on the topic that's skipped.
-fn answered_truly(description: Description, real: Stack, skipped: Topic? = none) -> Inquiry {
-  var inquiry = Inquiry(description)
-  while inquiry.next_question() is some(question) {
-    look = question.check.sign_of(real)
-    expect inquiry.record(Answer {
-      question,
-      sign: if question.offers(look) and question.check.topic != skipped { look } else { none },
-    })
-  }
-
-  inquiry
-}
-
 test "with no order given, two layers out of place are both found and moved" {
   real = stack_of([:background, :shadows, :flats, :lines])
-  inquiry = answered_truly(Description.usual(), real)
+  inquiry = answered_truly(Inquiry(Description.usual()), real)
   var stack = copy real
   for change in conclude(inquiry).repair.changes() { stack = changed(stack, change) }
 
@@ -117,7 +106,7 @@ test "with no order given, two layers out of place are both found and moved" {
 
 test "a scan that's under the flats isn't moved over them and left on Normal" {
   real = stack_of([:flats, :lines, :background], settings: Settings { paper: :white })
-  inquiry = answered_truly(Description { order: real.order, is_order_known: true }, real)
+  inquiry = answered_truly(Inquiry(Description { order: real.order, is_order_known: true }), real)
   expect conclude(inquiry).repair.changes() == [:move(:lines, none), :set_blend(:lines, :multiply)]
 }
 
@@ -129,7 +118,7 @@ test "a question that wasn't worth asking at first is asked once a later answer 
   }
 
   real = stack_of([:flats, :lines, :highlights, :shadows, :background], settings: settings)
-  verdict = conclude(answered_truly(Description { order: order_of(Role.all) }, real))
+  verdict = conclude(answered_truly(Inquiry(Description { order: order_of(Role.all) }), real))
   var stack = copy real
   for change in verdict.repair.changes() { stack = changed(stack, change) }
   expect stack.order.roles == Role.all
