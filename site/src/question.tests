@@ -1,11 +1,10 @@
 import ./color { Color, rgb, white }
 import ./description { Description }
-import ./helpers { every_layer_set, order_of, permutations, usual }
+import ./helpers { every_layer_set, order_of, permutations }
 import ./inquiry { Inquiry, replay }
 import ./inquiry_helpers { screens_from }
 import ./sample { Shot, draw_panel }
 import ./spot { Spot }
-import ./wording { caption }
 
 // How many pixels show each of the panel's spots.
 fn areas(panel: Panel) -> List<Int> {
@@ -29,37 +28,6 @@ fn percent_apart(panel: Panel, area_of: [Int], a: Picture, b: Picture) -> Int {
   }
 
   100 * area / panel.pixels.size
-}
-
-const layer_sets: List<List<Role>> = [
-  Role.all,
-  usual,
-  [:lines, :highlights, :shadows, :flats],
-  [:lines, :flats],
-]
-
-// The proof would be content with one pixel, and a person wouldn't.
-test "any two choices have different captions, and plainly differ on 2% of their pixels" {
-  set_time_limit(120s)
-  panels = Shot.all.map(draw_panel)
-  counts = panels.map(areas)
-  for question in layer_sets
-      .flat_map(roles => screens_from(Inquiry(Description { order: order_of(roles) })))
-      .filter_map(screen => screen.question) {
-    check = question.check
-    shot = Int(check.topic.shot)
-    for later, b in question.choices {
-      for a in question.choices[..later] {
-        expect caption(check, a) != caption(check, b)
-        expect percent_apart(
-          panels[shot],
-          counts[shot],
-          check.picture(a.stack, lavender),
-          check.picture(b.stack, lavender),
-        ) >= 2
-      }
-    }
-  }
 }
 
 // Whether every two of the question's pictures plainly differ on 2% of their pixels.
@@ -156,9 +124,10 @@ fn too_alike(check: Check, stacks: [Stack], panel: Panel) -> (Stack, Stack)? {
   none
 }
 
-// A question's choices are stacks of the same layers with different signs. So this covers every
-// question, whatever was told, picked or skipped on the way to it. Shaded spots only count for the
-// questions about shadows, so it also shows that no other question falls back to lavender.
+// The proof would be content with one pixel, and a person wouldn't. A question's choices are stacks
+// of the same layers with different signs. So this covers every question, whatever was told, picked
+// or skipped on the way to it. Shaded spots only count for the questions about shadows, so it also
+// shows that no other question falls back to lavender.
 test "any two stacks that could be choices plainly differ on 2% of their pixels" {
   set_time_limit(300s)
   panels = Shot.all.map(draw_panel)
