@@ -60,7 +60,8 @@ pub fn after_checking(words: Str, take stack: Stack) -> Stack {
   stack
 }
 
-// Her file after each single slip that she could make, in the ticket's order.
+// Her file after each single slip that she could make, in the order that README.md gives under
+// "Later rounds".
 pub fn after_slipping(instructions: [Text], stack: Stack) -> List<Stack> {
   var files =
     instructions.map(missed => after_doing(instructions.filter(words => words != missed), stack))
