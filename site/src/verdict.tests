@@ -4,7 +4,7 @@ import ./helpers { her_signs, order_from, order_of, stack_of, usual }
 import ./inquiry { replay }
 import ./inquiry_helpers { answered_truly }
 import ./order { Role }
-import ./sign { Sign, Topic }
+import ./sign { Topic }
 import ./spot { Picture }
 import ./stack { Effect, Settings }
 
